@@ -3,8 +3,8 @@
 // A reading of the caller's monotonic clock. The range is that of `FineClock.nanos`.
 pub type Instant = Int where 0 <= it <= 1 << 62
 
-// A little over two years, which leaves room to add a Span to an Instant or multiply it by 100.
-pub const longest_span = 1 << 56
+// A little over a year, which leaves room to add a Span to an Instant or multiply it by 200.
+pub const longest_span = 1 << 55
 
 // A length of time.
 pub type Span = Int where 0 <= it <= longest_span

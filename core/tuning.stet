@@ -1,0 +1,59 @@
+// Decides how long to spin and how many events to gather, from what's been learned of a source.
+import ./units { Span }
+
+// What a source asks for.
+pub data Limits {
+  // The longest that an event may be scheduled to wait, from its arrival until its worker runs.
+  delay_limit: Span,
+  // Wakes the worker once this many events are waiting. Set it if the source's queue can fill up.
+  max_batch: Int where it >= 1 = Int.max_value(),
+  // Gathers enough events for wake-ups to take about this much of the time, if the limits allow.
+  waking_percent: Int where 1 <= it <= 100 = 10,
+}
+
+// What's been learned of a source, from its recent arrivals and wake-ups.
+pub data Estimates { typical_gap: Span, typical_wake_cost: Span, slowest_wake_cost: Span }
+
+// What a source's traffic calls for.
+pub data Tuning {
+  // How long to spin on an empty queue, if the allowance permits.
+  spin: Int where 0 <= it <= 1 << 60,
+  // How many events to gather before waking a sleeping worker.
+  batch: Int where it >= 1,
+  // How long the oldest of them may be held.
+  hold: Span,
+}
+
+pub type Mode = polling | gathered | immediate
+
+// A source in `:polling` also has a batch and a hold, for when it can't spin.
+pub fn Tuning.mode(self) -> Mode {
+  if @spin > 0 { :polling } else if @batch > 1 { :gathered } else { :immediate }
+}
+
+pub fn tune(estimates: Estimates, limits: Limits) -> Tuning {
+  // An event is only held if that leaves time for a slow wake-up.
+  claim result.hold == 0 or result.hold + estimates.slowest_wake_cost <= limits.delay_limit
+  claim result.batch <= limits.max_batch
+
+  spin = spin_time(estimates.typical_gap, estimates.typical_wake_cost)
+  gap = max(estimates.typical_gap, 1)  // Events can share a reading of the clock.
+  slack = limits.delay_limit - estimates.slowest_wake_cost
+
+  // Holding an event gains nothing unless another is likely to join it.
+  if gap > slack { return Tuning { spin, batch: 1, hold: 0 } }
+
+  time_between_wake_ups = estimates.typical_wake_cost * 100 / limits.waking_percent
+  batch = time_between_wake_ups.ceil_div(gap).clamp(1, limits.max_batch)
+
+  // If a batch takes twice as long as expected, the traffic has probably stopped.
+  time_to_fill = (batch - 1) * gap
+  Tuning { spin, batch, hold: min(2 * time_to_fill, slack) }
+}
+
+// Spinning pays if the next event tends to come in less time than a wake-up costs. Of random gaps,
+// 97% are within five times their median. And it's always worth spinning for as long as one
+// wake-up costs, since that at most doubles the cost of going to sleep at once.
+fn spin_time(gap: Span, wake_cost: Span) -> Int {
+  if gap < wake_cost { max(5 * gap, wake_cost) } else { 0 }
+}
