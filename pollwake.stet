@@ -9,9 +9,21 @@ pub module
 must only panic explicitly
 
 import ./core/source { Source }
+import ./core/tuning
+import ./core/units
 
+pub type Instant = units.Instant
+pub type Span = units.Span
+pub type Count = units.Count
+pub type Limits = tuning.Limits
+pub type Estimates = tuning.Estimates
+pub type Tuning = tuning.Tuning
+pub type Mode = tuning.Mode
 pub type WorkerAction = source.WorkerAction
 pub type WakerAction = source.WakerAction
+
+pub const microsecond = 1000
+pub const millisecond = 1_000_000
 
 // Stands for a source. Use it only with the Governor that it came from.
 pub type SourceId { index: Size }
@@ -23,31 +35,65 @@ pub type Governor { sources: List<Source> = [] }
 pub fn Governor.new() -> Governor { Governor {} }
 
 // Adds a source, whose worker may start either asleep or polling.
-pub fn Governor.add_source(edit self) -> SourceId {
+pub fn Governor.add_source(edit self, limits: Limits) -> SourceId {
   claim @has(result) and not (old self).has(result)
 
-  @sources.push(Source.new())
+  @sources.push(Source.new(limits))
   SourceId { index: @sources.size - 1 }
 }
 
 pub fn Governor.has(self, id: SourceId) -> Bool { id.index < @sources.size }
 
-// Reports that an event has been put where the worker's next poll will find it.
-pub fn Governor.arrived(edit self, id: SourceId) -> WakerAction {
+// Reports events that have been put where the worker's next poll will find them. Their delay is
+// counted from `at`, which is when the oldest of them arrived.
+//
+// Arrivals have to be reported from each `:last_check` until the worker is told to keep polling,
+// and before its first poll. At other times it's optional.
+pub fn Governor.arrived(edit self, id: SourceId, at: Instant, count: Count = 1) -> WakerAction {
   require @has(id)
 
-  @sources[id.index].arrived()
+  @sources[id.index].arrived(at, count)
+}
+
+// Reports that the deadline of a `:gather` has come. A timer that's early or out of date is
+// harmless, so none has to be canceled.
+pub fn Governor.timer_fired(edit self, id: SourceId, now: Instant) -> WakerAction {
+  require @has(id)
+
+  @sources[id.index].timer_fired(now)
 }
 
 // Reports how many events the worker's poll found, which is 0 for an empty poll.
-pub fn Governor.polled(edit self, id: SourceId, found: Size) -> WorkerAction {
+pub fn Governor.polled(edit self, id: SourceId, now: Instant, found: Size) -> WorkerAction {
   require @has(id)
 
   edit polled = @sources[id.index]
   if found > 0 {
-    polled.found_events()
+    polled.found_events(now, found)
     return :poll_again
   }
 
   polled.wind_down()
+}
+
+// Reports how long a wake-up took, from when it was ordered until the worker ran. This is only a
+// measurement, so either side can report it, at any time.
+pub fn Governor.woke(edit self, id: SourceId, cost: Span) {
+  require @has(id)
+
+  @sources[id.index].traffic.note_wake_up(cost)
+}
+
+// Returns what has been learned of a source.
+pub fn Governor.estimates(self, id: SourceId) -> Estimates {
+  require @has(id)
+
+  @sources[id.index].traffic.estimates()
+}
+
+// Returns what a source's traffic calls for now.
+pub fn Governor.tuning(self, id: SourceId) -> Tuning {
+  require @has(id)
+
+  @sources[id.index].tuning()
 }

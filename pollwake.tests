@@ -1,40 +1,118 @@
+const relaxed = Limits { delay_limit: millisecond }
+
 // Returns a governor with one source, of which it has learned nothing.
 fn new_source() -> (Governor, SourceId) {
   var governor = Governor.new()
-  id = governor.add_source()
+  id = governor.add_source(relaxed)
   (governor, id)
 }
 
 test "a sleeping worker is woken once, however many events follow" {
   var (governor, id) = new_source()
-  expect governor.arrived(id) == :wake
-  expect governor.arrived(id) == :nothing
+  expect governor.arrived(id, 0) == :wake
+  expect governor.arrived(id, 0) == :nothing
 }
 
 test "a worker sleeps only after a last check" {
   var (governor, id) = new_source()
-  expect governor.polled(id, 0) == :last_check
-  expect governor.polled(id, 0) == :sleep
-  expect governor.arrived(id) == :wake
+  expect governor.polled(id, 0, found: 0) == :last_check
+  expect governor.polled(id, 0, found: 0) == :sleep
+  expect governor.arrived(id, 0) == :wake
 }
 
 test "a last check that finds an event has to be made again" {
   var (governor, id) = new_source()
-  expect governor.polled(id, 0) == :last_check
-  expect governor.polled(id, 1) == :poll_again
-  expect governor.polled(id, 0) == :last_check
+  expect governor.polled(id, 0, found: 0) == :last_check
+  expect governor.polled(id, 0, found: 1) == :poll_again
+  expect governor.polled(id, 0, found: 0) == :last_check
 }
 
 test "an event that arrives between the last check and its report keeps the worker up" {
   var (governor, id) = new_source()
-  expect governor.polled(id, 0) == :last_check
-  expect governor.arrived(id) == :nothing
-  expect governor.polled(id, 0) == :last_check
+  expect governor.polled(id, 0, found: 0) == :last_check
+  expect governor.arrived(id, 0) == :nothing
+  expect governor.polled(id, 0, found: 0) == :last_check
 }
 
 test "one source's last check doesn't count for another" {
   var (governor, id) = new_source()
-  other = governor.add_source()
-  expect governor.polled(id, 0) == :last_check
-  expect governor.polled(other, 0) == :last_check
+  other = governor.add_source(relaxed)
+  expect governor.polled(id, 0, found: 0) == :last_check
+  expect governor.polled(other, 0, found: 0) == :last_check
+}
+
+// The time at which `add_trained` leaves a source.
+const start = 1000 * millisecond
+
+// Adds a source whose worker is asleep, after regular arrivals and wake-ups that each cost 5 us.
+fn Governor.add_trained(edit self, gap: Span, limits: Limits = relaxed) -> SourceId {
+  id = @add_source(limits)
+  for n in reverse 1..=16 { _ = @polled(id, start - n * gap, found: 1) }
+  while @polled(id, start - gap, found: 0) is not :sleep {}
+  for _ in 0..15 { @woke(id, 5000) }
+  id
+}
+
+fn trained_source(gap: Span, limits: Limits = relaxed) -> (Governor, SourceId) {
+  var governor = Governor.new()
+  id = governor.add_trained(gap, limits)
+  (governor, id)
+}
+
+test "each source is tuned by its own traffic" {
+  var (governor, steady) = trained_source(20_000)
+  quiet = governor.add_trained(millisecond)
+  expect governor.estimates(steady)
+    == Estimates { typical_gap: 20_000, typical_wake_cost: 5000, slowest_wake_cost: 5000 }
+  expect governor.tuning(steady) == Tuning { spin: 0, batch: 3, hold: 80_000 }
+  expect governor.arrived(quiet, start) == :wake
+}
+
+test "a full batch wakes the worker before its deadline" {
+  var (governor, id) = trained_source(20_000)
+  expect governor.arrived(id, start) == :gather(start + 80_000)
+  expect governor.arrived(id, start + 20_000) == :gather(start + 80_000)
+  expect governor.arrived(id, start + 40_000) == :wake
+  expect governor.timer_fired(id, start + 80_000) == :nothing
+}
+
+test "one report can fill a batch" {
+  var (governor, id) = trained_source(20_000)
+  expect governor.arrived(id, start, count: each(3, 1 << 56)) == :wake
+}
+
+test "a batch that doesn't fill is handed over at its deadline, and no sooner" {
+  var (governor, id) = trained_source(20_000)
+  expect governor.arrived(id, start) == :gather(start + 80_000)
+  expect governor.timer_fired(id, start + 79_999) == :gather(start + 80_000)
+  expect governor.timer_fired(id, start + 80_000) == :wake
+}
+
+test "an arrival after the deadline doesn't wait for a late timer" {
+  var (governor, id) = trained_source(20_000)
+  _ = governor.arrived(id, start)
+  expect governor.arrived(id, start + 80_000) == :wake
+}
+
+test "an older event that's reported late brings the deadline forward" {
+  var (governor, id) = trained_source(20_000, Limits { delay_limit: 50_000 })
+  expect governor.arrived(id, start) == :gather(start + 45_000)
+  expect governor.arrived(id, start - 10_000) == :gather(start + 35_000)
+}
+
+test "a wake-up that's slower than the limit stops gathering until 15 more have been measured" {
+  var (governor, id) = trained_source(20_000)
+  governor.woke(id, 2 * millisecond)
+  for _ in 0..15 {
+    expect governor.tuning(id).mode() == :immediate
+    governor.woke(id, 5000)
+  }
+
+  expect governor.tuning(id).mode() == :gathered
+}
+
+test "a cost that's reported after the worker is asleep again doesn't strand the next event" {
+  var (governor, id) = trained_source(millisecond)
+  governor.woke(id, 5000)
+  expect governor.arrived(id, start) == :wake
 }

@@ -1,4 +1,7 @@
 // Follows one source's worker as it goes to sleep and is woken, and says what to do next.
+import ./traffic { Traffic }
+import ./tuning { Limits, Tuning, tune }
+import ./units { Count, Instant, Span }
 
 // What a worker does after it has reported a poll.
 pub type WorkerAction =
@@ -9,11 +12,13 @@ pub type WorkerAction =
   // Sleep until woken.
   | sleep
 
-// What to do after reporting an arrival.
+// What to do after reporting an arrival or a timer.
 pub type WakerAction =
   // Wake the worker now.
   | wake
-  // There's no need to wake the worker.
+  // Leave the worker asleep, and call `timer_fired` at this deadline. It replaces any earlier one.
+  | gather(Int)
+  // There's no need to wake the worker, or for a timer.
   | nothing
 
 type Phase =
@@ -22,14 +27,26 @@ type Phase =
   // The worker is making its last check, and nothing has arrived since it was told to.
   | checking
   | asleep
+  // The worker is asleep, and events are waiting for it.
+  | gathering(Batch)
 
-// A source starts asleep. If its worker is really awake, that costs at most one needless wake-up,
-// where the opposite mistake would strand an event.
-pub type Source { phase: Phase = :asleep }
+// A batch keeps the tuning that it began with.
+data Batch { hold: Span, deadline: Int, missing: Int where it >= 1 }
 
-pub fn Source.new() -> Source { Source {} }
+pub type Source {
+  pub readonly limits: Limits,
+  pub traffic: Traffic,
+  // A source starts asleep. If its worker is really awake, that costs at most one needless wake-up,
+  // where the opposite mistake would strand an event.
+  phase: Phase = :asleep,
+}
 
-pub fn Source.arrived(edit self) -> WakerAction {
+pub fn Source.new(limits: Limits) -> Source { Source { limits, traffic: Traffic.new() } }
+
+pub fn Source.tuning(self) -> Tuning { tune(@traffic.estimates(), @limits) }
+
+pub fn Source.arrived(edit self, at: Instant, count: Count) -> WakerAction {
+  @traffic.note_arrived(at, count)
   match @phase {
     :awake => :nothing
     :checking => {
@@ -38,17 +55,40 @@ pub fn Source.arrived(edit self) -> WakerAction {
       :nothing
     }
     :asleep => {
-      @phase = :awake
-      :wake
+      Tuning { hold, batch, .. } = @tuning()
+      @add_to_batch(Batch { hold, deadline: at + hold, missing: batch }, at, count)
     }
+    :gathering(batch) => @add_to_batch(batch, at, count)
   }
 }
 
-pub fn Source.found_events(edit self) { @phase = :awake }
+fn Source.add_to_batch(edit self, batch: Batch, at: Instant, count: Count) -> WakerAction {
+  // Reports can come out of order, so this event may be the oldest.
+  deadline = min(batch.deadline, at + batch.hold)
+  if count >= batch.missing or at >= deadline { return @wake() }
+  @phase = :gathering(Batch { ..batch, deadline, missing: batch.missing - count })
+  :gather(deadline)
+}
+
+pub fn Source.timer_fired(edit self, now: Instant) -> WakerAction {
+  :gathering(batch) = @phase else return :nothing
+  if now >= batch.deadline { @wake() } else { :gather(batch.deadline) }
+}
+
+fn Source.wake(edit self) -> WakerAction {
+  @phase = :awake
+  :wake
+}
+
+pub fn Source.found_events(edit self, now: Instant, count: Count) {
+  @traffic.note_found(now, count)
+  @phase = :awake
+}
 
 // Takes the next step toward sleep, after an empty poll.
 pub fn Source.wind_down(edit self) -> WorkerAction {
   if @phase is :checking {
+    @traffic.note_drained()
     @phase = :asleep
     :sleep
   } else {

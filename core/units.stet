@@ -8,3 +8,6 @@ pub const longest_span = 1 << 55
 
 // A length of time.
 pub type Span = Int where 0 <= it <= longest_span
+
+// A number of events.
+pub type Count = Size where it >= 1
