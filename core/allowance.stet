@@ -1,0 +1,101 @@
+// Shares the spinning time of each period among the sources.
+//
+// Every source has an equal share, and up to that it's granted whatever is left. Beyond that it
+// borrows from the shares that others haven't used. Those are released steadily as the period goes
+// by, so a busy source can use nearly everything, and one that starts late still finds some.
+import ./units { Instant, Span }
+
+pub type Period = Span where it >= 1
+
+// An account from an earlier period has its whole share, so a new period needn't visit them all.
+data Account { period_end: Int, unused_share: Span }
+
+pub type Allowance {
+  pub readonly per_period: Span,
+  pub readonly period: Period,
+  pub readonly accounts: List<Account> = [],
+  // The rest is about the latest period in which anyone asked for time.
+  pub readonly period_end: Int where it >= 0 = 0,
+  pub readonly left: Span = 0,
+  share: Span = 0,
+  unused_shares: Span = 0,
+}
+  claim @left <= @per_period and @period_end % @period == 0
+  claim every account in @accounts { account.period_end <= @period_end }
+  claim @unused_shares == @accounts.sum(account => account.unused_in(@period_end, @share))
+
+pub fn Allowance.new(per_period: Span, period: Period) -> Allowance {
+  Allowance { per_period, period }
+}
+
+// The new source can borrow at once, and has a share from the next period on.
+pub fn Allowance.add_source(edit self) {
+  @accounts.push(Account { period_end: @period_end, unused_share: 0 })
+}
+
+// Returns how long a source may spin for, starting at `now`.
+pub fn Allowance.grant(edit self, source: Size, now: Instant, wanted: Int) -> Span {
+  require source < @accounts.size, wanted >= 0
+
+  // All that's granted is charged to the period that it lies in.
+  claim result <= wanted
+  claim if result > 0 { @period_end - @period <= now and now + result <= @period_end }
+  claim if now < old @period_end {
+    @period_end == old @period_end and @left == old @left - result
+  } else {
+    @period_end - @period <= now < @period_end and @left == @per_period - result
+  }
+
+  // A source that goes beyond its own share leaves the others theirs, in proportion to how much of
+  // the period is still to come.
+  spec entitled = if now < old @period_end {
+    (old self).unused_share(source)
+  } else {
+    old @per_period / old @accounts.size
+  }
+
+  claim @unused_share(source) == max(entitled - result, 0)
+  claim if result > entitled { @left * @period >= @unused_shares * (@period_end - now) }
+
+  // Within its share, it's only cut short by the end of the period or of the whole allowance.
+  claim if now >= @period_end - @period and result < min(wanted, entitled) {
+    now + result == @period_end or @left == 0
+  }
+
+  if now >= @period_end { @start_period(now) }
+
+  // A report can be overtaken by another thread's, and its period is then closed.
+  time_left = @period_end - now
+  if time_left > @period { return 0 }
+
+  own = @unused_share(source)
+  held_for_others = (@unused_shares - own).mul_div(time_left, @period, :ceiling) else never
+  available = max(min(own, @left), @left - held_for_others)
+  granted = min(min(wanted, time_left), available)
+
+  from_own = min(granted, own)
+  @accounts[source] = Account { period_end: @period_end, unused_share: own - from_own }
+  @unused_shares -= from_own
+  @left -= granted
+  granted
+}
+
+// Time that wasn't granted in one period doesn't carry over to the next.
+fn Allowance.start_period(edit self, now: Instant) {
+  require now >= @period_end, @accounts.size > 0
+
+  @period_end = (now / @period + 1) * @period
+  @left = @per_period
+  @share = @per_period / @accounts.size
+  @unused_shares = @share * @accounts.size
+}
+
+fn Allowance.unused_share(self, source: Size) -> Span {
+  require source < @accounts.size
+
+  @accounts[source].unused_in(@period_end, @share)
+}
+
+fn Account.unused_in(self, period_end: Int, share: Span) -> Span {
+  if @period_end == period_end { @unused_share } else { share }
+}

@@ -1,0 +1,71 @@
+// Returns an allowance of 400 in each period of 1000.
+fn shared_among(sources: Size) -> Allowance {
+  var allowance = Allowance.new(400, 1000)
+  for _ in 0..sources { allowance.add_source() }
+  allowance
+}
+
+// Has the first few sources ask to spin throughout a period, and returns what each one got.
+fn Allowance.compete(edit self, busy: Size) -> List<Int> {
+  var totals = List.filled(busy, 0)
+  for now in 0..1000 {
+    for source in 0..busy { totals[source] += @grant(source, now, 1) }
+  }
+
+  totals
+}
+
+test "the allowance runs out, and is renewed in the next period" {
+  var allowance = shared_among(1)
+  expect allowance.grant(0, 0, 300) == 300
+  expect allowance.grant(0, 300, 300) == 100
+  expect allowance.grant(0, 999, 300) == 0
+  expect allowance.grant(0, 1000, 300) == 300
+}
+
+test "quiet periods don't save time up" {
+  var allowance = shared_among(1)
+  expect allowance.grant(0, 0, 1) == 1
+  expect allowance.grant(0, 50_000, 1000) == 400
+}
+
+test "a grant stops at the end of its period" {
+  var allowance = shared_among(1)
+  expect allowance.grant(0, 990, 300) == 10
+}
+
+test "nothing is granted in a period that's over" {
+  var allowance = shared_among(2)
+  expect allowance.grant(0, 1000, 10) == 10
+  expect allowance.grant(1, 999, 10) == 0
+}
+
+test "busy sources get equal amounts, whoever asks first" {
+  var allowance = shared_among(4)
+  expect allowance.compete(4) == [100, 100, 100, 100]
+}
+
+test "a busy source borrows what idle ones leave" {
+  var allowance = shared_among(4)
+  expect allowance.compete(1) == [399]
+}
+
+test "a source that starts late finds time held for it" {
+  var allowance = shared_among(2)
+  expect allowance.grant(0, 0, 1000) == 200
+  expect allowance.grant(0, 250, 1000) == 50
+  expect allowance.grant(1, 300, 1000) == 150
+}
+
+test "a source that's added during a period has a share from the next one" {
+  var allowance = shared_among(1)
+  expect allowance.grant(0, 0, 100) == 100
+  allowance.add_source()
+  expect allowance.grant(1, 100, 1000) == 30
+  expect allowance.grant(1, 1000, 1000) == 200
+}
+
+test "idle shares go to whoever asks first, but a rival still gets its own share of 50" {
+  var allowance = shared_among(8)
+  expect allowance.compete(2) == [341, 58]
+}
