@@ -8,12 +8,14 @@ pub module
 
 must only panic explicitly
 
+import ./core/allowance { Allowance }
 import ./core/source { Source }
 import ./core/tuning
 import ./core/units
 
 pub type Instant = units.Instant
 pub type Span = units.Span
+pub type Period = allowance.Period
 pub type Count = units.Count
 pub type Limits = tuning.Limits
 pub type Estimates = tuning.Estimates
@@ -30,15 +32,21 @@ pub type SourceId { index: Size }
 SourceId is Equal
 
 // Governs any number of sources, each of which has one worker.
-pub type Governor { sources: List<Source> = [] }
+pub type Governor { sources: List<Source> = [], allowance: Allowance }
+  claim @allowance.accounts.size == @sources.size
 
-pub fn Governor.new() -> Governor { Governor {} }
+// Grants the sources at most `spin_allowance` of spinning between them in each `period`. The
+// allowance may be longer than the period, if several workers can spin at once.
+pub fn Governor.new(spin_allowance: Span, period: Period) -> Governor {
+  Governor { allowance: Allowance.new(spin_allowance, period) }
+}
 
 // Adds a source, whose worker may start either asleep or polling.
 pub fn Governor.add_source(edit self, limits: Limits) -> SourceId {
   claim @has(result) and not (old self).has(result)
 
   @sources.push(Source.new(limits))
+  @allowance.add_source()
   SourceId { index: @sources.size - 1 }
 }
 
@@ -73,7 +81,7 @@ pub fn Governor.polled(edit self, id: SourceId, now: Instant, found: Size) -> Wo
     return :poll_again
   }
 
-  polled.wind_down()
+  polled.found_nothing(now, edit @allowance, id.index)
 }
 
 // Reports how long a wake-up took, from when it was ordered until the worker ran. This is only a
@@ -97,3 +105,6 @@ pub fn Governor.tuning(self, id: SourceId) -> Tuning {
 
   @sources[id.index].tuning()
 }
+
+// Returns how much spinning can still be granted in the period that `now` is in.
+pub fn Governor.allowance_left(self, now: Instant) -> Span { @allowance.left_at(now) }

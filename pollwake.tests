@@ -2,7 +2,7 @@ const relaxed = Limits { delay_limit: millisecond }
 
 // Returns a governor with one source, of which it has learned nothing.
 fn new_source() -> (Governor, SourceId) {
-  var governor = Governor.new()
+  var governor = Governor.new(spin_allowance: 25_000, period: millisecond)
   id = governor.add_source(relaxed)
   (governor, id)
 }
@@ -54,7 +54,7 @@ fn Governor.add_trained(edit self, gap: Span, limits: Limits = relaxed) -> Sourc
 }
 
 fn trained_source(gap: Span, limits: Limits = relaxed) -> (Governor, SourceId) {
-  var governor = Governor.new()
+  var governor = Governor.new(spin_allowance: 25_000, period: millisecond)
   id = governor.add_trained(gap, limits)
   (governor, id)
 }
@@ -115,4 +115,55 @@ test "a cost that's reported after the worker is asleep again doesn't strand the
   var (governor, id) = trained_source(millisecond)
   governor.woke(id, 5000)
   expect governor.arrived(id, start) == :wake
+}
+
+test "a busy source spins, and makes a last check when nothing comes" {
+  var (governor, id) = trained_source(2000)
+  expect governor.polled(id, start, found: 0) == :spin(start + 10_000)
+  expect governor.polled(id, start + 9999, found: 0) == :spin(start + 10_000)
+  expect governor.polled(id, start + 10_000, found: 0) == :last_check
+  expect governor.polled(id, start + 10_001, found: 0) == :sleep
+  expect governor.allowance_left(start) == 15_000
+}
+
+test "one grant serves several events, and is extended while they keep coming" {
+  var (governor, id) = trained_source(2000)
+  expect governor.polled(id, start, found: 0) == :spin(start + 10_000)
+  expect governor.arrived(id, start + 2000) == :nothing
+  expect governor.polled(id, start + 2000, found: 1) == :poll_again
+  expect governor.polled(id, start + 3000, found: 0) == :spin(start + 10_000)
+  expect governor.polled(id, start + 10_000, found: 0) == :spin(start + 13_000)
+  expect governor.allowance_left(start) == 12_000
+}
+
+test "when the allowance runs out, a busy source makes a last check and then gathers" {
+  var governor = Governor.new(spin_allowance: 3000, period: millisecond)
+  id = governor.add_trained(2000)
+  expect governor.polled(id, start, found: 0) == :spin(start + 3000)
+  expect governor.polled(id, start + 3000, found: 0) == :last_check
+  expect governor.polled(id, start + 3000, found: 0) == :sleep
+  expect governor.arrived(id, start + 4000) == :gather(start + 100_000)
+}
+
+test "a spin that crosses into the next period is charged to both" {
+  var (governor, id) = trained_source(2000)
+  next = start + millisecond
+  expect governor.polled(id, next - 4000, found: 0) == :spin(next)
+  expect governor.allowance_left(start) == 21_000 and governor.allowance_left(next) == 25_000
+  expect governor.polled(id, next, found: 0) == :spin(next + 6000)
+  expect governor.allowance_left(start) == 0 and governor.allowance_left(next) == 19_000
+}
+
+test "sources spin on the same allowance" {
+  var (governor, id) = trained_source(2000)
+  other = governor.add_trained(100)
+  expect governor.polled(id, start, found: 0) == :spin(start + 10_000)
+  expect governor.polled(other, start, found: 0) == :spin(start + 5000)
+  expect governor.allowance_left(start) == 10_000
+}
+
+test "nothing spins without an allowance" {
+  var governor = Governor.new(spin_allowance: 0, period: millisecond)
+  id = governor.add_trained(2000)
+  expect governor.polled(id, start, found: 0) == :last_check
 }

@@ -80,6 +80,10 @@ pub fn Allowance.grant(edit self, source: Size, now: Instant, wanted: Int) -> Sp
   granted
 }
 
+pub fn Allowance.left_at(self, now: Instant) -> Span {
+  if now >= @period_end { @per_period } else if now >= @period_end - @period { @left } else { 0 }
+}
+
 // Time that wasn't granted in one period doesn't carry over to the next.
 fn Allowance.start_period(edit self, now: Instant) {
   require now >= @period_end, @accounts.size > 0

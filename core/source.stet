@@ -1,4 +1,5 @@
-// Follows one source's worker as it goes to sleep and is woken, and says what to do next.
+// Follows one source's worker as it spins, goes to sleep and is woken, and says what to do next.
+import ./allowance { Allowance }
 import ./traffic { Traffic }
 import ./tuning { Limits, Tuning, tune }
 import ./units { Count, Instant, Span }
@@ -7,6 +8,8 @@ import ./units { Count, Instant, Span }
 pub type WorkerAction =
   // Handle the events that were found, and poll again.
   | poll_again
+  // Keep polling until an event is found or this deadline comes, and then report the last poll.
+  | spin(Int)
   // Make sure that arrivals are being reported, and then poll again.
   | last_check
   // Sleep until woken.
@@ -24,6 +27,8 @@ pub type WakerAction =
 type Phase =
   // The worker is running or has been woken, so it's going to poll.
   | awake
+  // The worker has found nothing since this time, and is polling on granted time.
+  | spinning(Instant)
   // The worker is making its last check, and nothing has arrived since it was told to.
   | checking
   | asleep
@@ -39,6 +44,8 @@ pub type Source {
   // A source starts asleep. If its worker is really awake, that costs at most one needless wake-up,
   // where the opposite mistake would strand an event.
   phase: Phase = :asleep,
+  // The end of the latest grant. It outlasts the events that are found, so one grant serves many.
+  pub readonly granted_until: Int = 0,
 }
 
 pub fn Source.new(limits: Limits) -> Source { Source { limits, traffic: Traffic.new() } }
@@ -48,7 +55,7 @@ pub fn Source.tuning(self) -> Tuning { tune(@traffic.estimates(), @limits) }
 pub fn Source.arrived(edit self, at: Instant, count: Count) -> WakerAction {
   @traffic.note_arrived(at, count)
   match @phase {
-    :awake => :nothing
+    :awake | :spinning(_) => :nothing
     :checking => {
       // The check may have looked just before this event came, so it no longer counts.
       @phase = :awake
@@ -85,14 +92,33 @@ pub fn Source.found_events(edit self, now: Instant, count: Count) {
   @phase = :awake
 }
 
-// Takes the next step toward sleep, after an empty poll.
-pub fn Source.wind_down(edit self) -> WorkerAction {
+// `account` is this source's position in the allowance.
+pub fn Source.found_nothing(
+  edit self,
+  now: Instant,
+  edit allowance: Allowance,
+  account: Size,
+) -> WorkerAction {
+  require account < allowance.accounts.size
+
   if @phase is :checking {
     @traffic.note_drained()
     @phase = :asleep
-    :sleep
-  } else {
-    @phase = :checking
-    :last_check
+    return :sleep
   }
+
+  idle_since: Instant = if @phase is :spinning(since) { since } else { now }
+  if now >= @granted_until {
+    wanted = idle_since + @tuning().spin - now
+    granted = if wanted > 0 { allowance.grant(account, now, wanted) } else { 0 }
+    if granted == 0 {
+      @phase = :checking
+      return :last_check
+    }
+
+    @granted_until = now + granted
+  }
+
+  @phase = :spinning(idle_since)
+  :spin(@granted_until)
 }
