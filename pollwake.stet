@@ -28,11 +28,14 @@ pub const microsecond = 1000
 pub const millisecond = 1_000_000
 
 // Stands for a source. Use it only with the Governor that it came from.
-pub type SourceId { index: Size }
+pub type SourceId { internal readonly index: Size }
 SourceId is Equal
 
 // Governs any number of sources, each of which has one worker.
-pub type Governor { sources: List<Source> = [], allowance: Allowance }
+pub type Governor {
+  internal readonly sources: List<Source> = [],
+  internal readonly allowance: Allowance,
+}
   claim @allowance.accounts.size == @sources.size
 
 // Grants the sources at most `spin_allowance` of spinning between them in each `period`. The

@@ -24,7 +24,7 @@ pub type WakerAction =
   // There's no need to wake the worker, or for a timer.
   | nothing
 
-type Phase =
+pub type Phase =
   // The worker is running or has been woken, so it's going to poll.
   | awake
   // The worker has found nothing since this time, and is polling on granted time.
@@ -36,14 +36,14 @@ type Phase =
   | gathering(Batch)
 
 // A batch keeps the tuning that it began with.
-data Batch { hold: Span, deadline: Int, missing: Int where it >= 1 }
+pub data Batch { hold: Span, deadline: Int, missing: Int where it >= 1 }
 
 pub type Source {
   pub readonly limits: Limits,
   pub traffic: Traffic,
   // A source starts asleep. If its worker is really awake, that costs at most one needless wake-up,
   // where the opposite mistake would strand an event.
-  phase: Phase = :asleep,
+  pub readonly phase: Phase = :asleep,
   // The end of the latest grant. It outlasts the events that are found, so one grant serves many.
   pub readonly granted_until: Int = 0,
 }

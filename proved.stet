@@ -1,0 +1,135 @@
+// The package's promises, for every sequence of calls. Each function here plays a caller, and
+// judges the governor only by the answers that it gives. Only the invariants look inside it.
+import ./pollwake { Count, Governor, Instant, Limits, Period, SourceId, Span, WakerAction }
+
+pub type Call =
+  | add_source(Limits)
+  | arrived(SourceId, Instant, Count)
+  | timer_fired(SourceId, Instant)
+  | polled(SourceId, Instant, Size)
+  | woke(SourceId, Span)
+
+fn make_call(edit governor: Governor, call: Call) {
+  match call {
+    :add_source(limits) => _ = governor.add_source(limits)
+    :arrived(id, at, count) => if governor.has(id) { _ = governor.arrived(id, at, count) }
+    :timer_fired(id, now) => if governor.has(id) { _ = governor.timer_fired(id, now) }
+    :polled(id, now, found) => if governor.has(id) { _ = governor.polled(id, now, found) }
+    :woke(id, cost) => if governor.has(id) { governor.woke(id, cost) }
+  }
+}
+
+// While events wait for a sleeping worker, every answer either wakes it or gives a deadline within
+// the oldest one's delay limit. A timer that fires at that deadline wakes it.
+pub fn no_event_waits_too_long(edit governor: Governor, limits: Limits, calls: [Call]) -> Bool {
+  claim result
+
+  watched = governor.add_source(limits)
+  var is_asleep = true, due: Int? = none, deadline = 0
+  for call in calls {
+    invariant governor.has(watched) and governor.sources[watched.index].limits == limits
+    invariant match governor.sources[watched.index].phase {
+      :asleep => is_asleep and due is none
+      :gathering(batch) => is_asleep
+        and batch.hold <= limits.delay_limit
+        and batch.deadline == deadline
+        and due is some(latest)
+        and deadline <= latest
+      else => not is_asleep and due is none
+    }
+
+    var answer: WakerAction? = none
+    match call {
+      :arrived(id, at, count) if id == watched => {
+        answer = governor.arrived(id, at, count)
+        own_due = at + limits.delay_limit
+        if is_asleep { due = min(due else own_due, own_due) }
+      }
+      :timer_fired(id, now) if id == watched => {
+        answer = governor.timer_fired(id, now)
+        if due is not none and now >= deadline and answer != :wake { return false }
+      }
+      :polled(id, now, found) if id == watched => {
+        is_asleep = governor.polled(id, now, found) is :sleep
+        due = none
+      }
+      else => make_call(edit governor, call)
+    }
+
+    match answer else continue {
+      :wake => (is_asleep, due) = (false, none)
+      :gather(time) => deadline = time
+      :nothing => if due is not none { return false }
+    }
+
+    if due is some(latest) and deadline > latest { return false }
+  }
+
+  true
+}
+
+// A worker is told to sleep exactly when its last check was empty, and nothing has been reported
+// since it was told to make that check.
+pub fn sleep_follows_a_last_check(edit governor: Governor, limits: Limits, calls: [Call]) -> Bool {
+  claim result
+
+  watched = governor.add_source(limits)
+  var is_checking = false
+  for call in calls {
+    invariant governor.has(watched)
+    invariant is_checking == (governor.sources[watched.index].phase is :checking)
+
+    match call {
+      :polled(id, now, found) if id == watched => {
+        action = governor.polled(id, now, found)
+        if (action is :sleep) != (is_checking and found == 0) { return false }
+        is_checking = action is :last_check
+      }
+      else => {
+        make_call(edit governor, call)
+        if call is :arrived(id, _, _) and id == watched { is_checking = false }
+      }
+    }
+  }
+
+  true
+}
+
+// The time that the `:spin` answers add up to, within any one period, is at most the allowance.
+pub fn spinning_stays_within_allowance(
+  allowance: Span,
+  period: Period,
+  period_start: Instant,
+  calls: [Call],
+) -> Bool {
+  require period_start % period == 0
+
+  claim result
+
+  period_end = period_start + period
+  var governor = Governor.new(allowance, period), deadlines = List<Int>(), granted = 0
+  for call in calls {
+    invariant governor.allowance.per_period == allowance and governor.allowance.period == period
+    invariant deadlines.size == governor.sources.size
+    invariant every index, source in governor.sources { source.granted_until == deadlines[index] }
+    invariant 0 <= granted <= allowance
+    invariant if governor.allowance.period_end < period_end { granted == 0 }
+    invariant if governor.allowance.period_end == period_end {
+      granted + governor.allowance.left == allowance
+    }
+
+    :polled(id, now, found) = call else {
+      make_call(edit governor, call)
+      if call is :add_source(_) { deadlines.push(0) }
+      continue
+    }
+
+    if governor.has(id) and governor.polled(id, now, found) is :spin(until) {
+      // Time up to the worker's previous deadline has been counted already.
+      from = max(now, replace(edit deadlines[id.index], until))
+      granted += max(min(until, period_end) - max(from, period_start), 0)
+    }
+  }
+
+  granted <= allowance
+}
