@@ -63,6 +63,8 @@ pub fn Governor.has(self, id: SourceId) -> Bool { id.index < @sources.size }
 pub fn Governor.arrived(edit self, id: SourceId, at: Instant, count: Count = 1) -> WakerAction {
   require @has(id)
 
+  claim never allocates
+
   @sources[id.index].arrived(at, count)
 }
 
@@ -71,12 +73,18 @@ pub fn Governor.arrived(edit self, id: SourceId, at: Instant, count: Count = 1) 
 pub fn Governor.timer_fired(edit self, id: SourceId, now: Instant) -> WakerAction {
   require @has(id)
 
+  claim never allocates
+
   @sources[id.index].timer_fired(now)
 }
 
 // Reports how many events the worker's poll found, which is 0 for an empty poll.
 pub fn Governor.polled(edit self, id: SourceId, now: Instant, found: Size) -> WorkerAction {
   require @has(id)
+
+  claim (result is :poll_again) == (found > 0)
+  claim if result is :spin(deadline) { deadline > now }
+  claim never allocates
 
   edit polled = @sources[id.index]
   if found > 0 {
@@ -91,6 +99,8 @@ pub fn Governor.polled(edit self, id: SourceId, now: Instant, found: Size) -> Wo
 // measurement, so either side can report it, at any time.
 pub fn Governor.woke(edit self, id: SourceId, cost: Span) {
   require @has(id)
+
+  claim never allocates
 
   @sources[id.index].traffic.note_wake_up(cost)
 }
