@@ -1,0 +1,146 @@
+// Runs simulated workers on random traffic, to see that the tuning saves what it's meant to.
+import pollwake { Governor, Limits, SourceId, WakerAction, microsecond, millisecond }
+import random
+
+// Each tick has at most one arrival and one poll for each source.
+const tick = 500
+const wake_cost = 5 * microsecond
+const period = millisecond
+const run_time = 20 * millisecond
+
+type Activity = asleep | waking(Int) | polling | spinning(Int)
+
+data Totals { events: Int = 0, wake_ups: Int = 0, spin_time: Int = 0, longest_wait: Int = 0 }
+
+type Worker {
+  id: SourceId,
+  activity: Activity = :asleep,
+  timer: Int? = none,
+  arrival_times: List<Int> = [],
+  totals: Totals = Totals {},
+}
+
+fn Worker.obey(edit self, action: WakerAction, now: Int) {
+  @timer = if action is :gather(deadline) { deadline } else { none }
+  if action is :wake {
+    @activity = :waking(now + wake_cost)
+    @totals.wake_ups += 1
+  }
+}
+
+fn Worker.advance(edit self, edit governor: Governor, now: Int, has_arrival: Bool) {
+  if @timer is some(deadline) and deadline <= now {
+    @obey(governor.timer_fired(@id, deadline), deadline)
+  }
+
+  if has_arrival {
+    @arrival_times.push(now)
+    @obey(governor.arrived(@id, now), now)
+  }
+
+  match @activity {
+    :asleep => {}
+    :waking(ready) => if ready <= now {
+      governor.woke(@id, wake_cost)
+      @poll(edit governor, now)
+    }
+    :polling => @poll(edit governor, now)
+    :spinning(deadline) => {
+      @totals.spin_time += min(now, deadline) - (now - tick)
+      if deadline <= now or not @arrival_times.is_empty() { @poll(edit governor, now) }
+    }
+  }
+
+  // Events that are still queued count too, so a stranded one would show.
+  if @arrival_times.first() is some(oldest) {
+    @totals.longest_wait = max(@totals.longest_wait, now + tick - oldest)
+  }
+}
+
+fn Worker.poll(edit self, edit governor: Governor, now: Int) {
+  found = @arrival_times.size
+  @arrival_times.clear()
+  @totals.events += found
+  @activity = match governor.polled(@id, now, found) {
+    :poll_again | :last_check => :polling
+    :spin(deadline) => :spinning(deadline)
+    :sleep => :asleep
+  }
+}
+
+type World { governor: Governor, workers: List<Worker>, rng: random.Rng, now: Int = 0 }
+
+fn World.new(
+  spin_allowance: Int,
+  sources: Size = 1,
+  delay_limit: Int = 200 * microsecond,
+) -> World {
+  var governor = Governor.new(spin_allowance, period), workers = List<Worker>()
+  for _ in 0..sources {
+    workers.push(Worker { id: governor.add_source(Limits { delay_limit }) })
+  }
+
+  World { governor, workers, rng: random.new(each(1, 2, 3)) }
+}
+
+// `mean_gap` takes a source's position and the time, and returns none while that source is silent.
+fn World.run(edit self, mean_gap: fn(Int, Int) -> Int?) -> List<Totals> {
+  for edit worker in @workers { worker.totals = Totals {} }
+  for _ in 0..run_time / tick {
+    for index, edit worker in @workers {
+      has_arrival = mean_gap(index, @now) is some(gap) and @rng.below(gap) < tick
+      worker.advance(edit @governor, @now, has_arrival)
+    }
+
+    @now += tick
+  }
+
+  @workers.map(worker => worker.totals)
+}
+
+fn World.run_steady(edit self, mean_gap: Int) -> Totals { @run((_, _) => mean_gap)[0] }
+
+test "a source follows its traffic from quiet to heavy and back" {
+  var world = World.new(spin_allowance: period)
+  quiet = world.run_steady(500 * microsecond)
+  expect quiet.spin_time == 0 and quiet.longest_wait == wake_cost
+
+  moderate = world.run_steady(20 * microsecond)
+  expect moderate.wake_ups * wake_cost <= run_time / 10
+  expect moderate.spin_time <= run_time / 20
+  expect moderate.longest_wait <= 200 * microsecond
+
+  heavy = world.run_steady(2 * microsecond)
+  expect heavy.wake_ups <= heavy.events / 50
+
+  _ = world.run_steady(500 * microsecond)
+  quiet_again = world.run_steady(500 * microsecond)
+  expect quiet_again.spin_time == 0 and quiet_again.longest_wait == wake_cost
+}
+
+test "heavy traffic with no allowance is gathered" {
+  var world = World.new(spin_allowance: 0)
+  heavy = world.run_steady(2 * microsecond)
+  expect heavy.spin_time == 0 and heavy.wake_ups * wake_cost <= run_time / 10
+}
+
+test "a tight delay limit is met at any rate, counting the time to wake" {
+  var world = World.new(spin_allowance: period / 10, delay_limit: 25 * microsecond)
+  expect world.run_steady(each(1, 5, 20, 100) * microsecond).longest_wait <= 25 * microsecond
+}
+
+test "bursts are polled, and the pauses between them are slept through" {
+  var world = World.new(spin_allowance: period)
+  bursty =
+    world.run((_, now) => if now % millisecond < 100 * microsecond { microsecond } else { none })[0]
+  expect bursty.wake_ups <= bursty.events / 50
+  expect bursty.spin_time <= run_time / 10
+}
+
+test "two busy sources among idle ones use most of the allowance, and neither is starved" {
+  var world = World.new(spin_allowance: period / 2, sources: 6)
+  totals = world.run((index, _) => if index < 2 { 2 * microsecond } else { none })
+  allowed = run_time / 2
+  expect allowed / 2 <= totals.sum(total => total.spin_time) <= allowed
+  expect totals[..2].all(total => total.spin_time >= allowed / 4)
+}
