@@ -167,3 +167,11 @@ test "nothing spins without an allowance" {
   id = governor.add_trained(2000)
   expect governor.polled(id, start, found: 0) == :last_check
 }
+
+test "a busy source that slept through a lull is woken at once" {
+  var (governor, id) = trained_source(2000)
+  expect governor.polled(id, start, found: 0) == :spin(start + 10_000)
+  expect governor.polled(id, start + 10_000, found: 0) == :last_check
+  expect governor.polled(id, start + 10_000, found: 0) == :sleep
+  expect governor.arrived(id, start + 11_000) == :wake
+}

@@ -3,12 +3,13 @@
 // Every source has an equal share, and up to that it's granted whatever is left. Beyond that it
 // borrows from the shares that others haven't used. Those are released steadily as the period goes
 // by, so a busy source can use nearly everything, and one that starts late still finds some.
+// A source that has had more than its rivals also leaves some for them to catch up.
 import ./units { Instant, Span }
 
 pub type Period = Span where it >= 1
 
 // An account from an earlier period has its whole share, so a new period needn't visit them all.
-data Account { period_end: Int, unused_share: Span }
+data Account { period_end: Int, unused_share: Span, granted: Int = 0, has_asked: Bool = false }
 
 pub type Allowance {
   pub readonly per_period: Span,
@@ -19,9 +20,16 @@ pub type Allowance {
   pub readonly left: Span = 0,
   share: Span = 0,
   unused_shares: Span = 0,
+  askers: Size = 0,  // How many sources have asked for time.
 }
   claim @left <= @per_period and @period_end % @period == 0
   claim every account in @accounts { account.period_end <= @period_end }
+  claim every account in @accounts {
+    if account.period_end == @period_end {
+      0 <= account.granted <= @per_period - @left and (@askers > 0 or not account.has_asked)
+    }
+  }
+
   claim @unused_shares == @accounts.sum(account => account.unused_in(@period_end, @share))
 
 pub fn Allowance.new(per_period: Span, period: Period) -> Allowance {
@@ -48,13 +56,13 @@ pub fn Allowance.grant(edit self, source: Size, now: Instant, wanted: Int) -> Sp
 
   // A source that goes beyond its own share leaves the others theirs, in proportion to how much of
   // the period is still to come.
-  spec entitled = if now < old @period_end {
-    (old self).unused_share(source)
-  } else {
-    old @per_period / old @accounts.size
-  }
+  spec entitled = (old self).share_at(source, now)
 
   claim @unused_share(source) == max(entitled - result, 0)
+  claim every other in 0..@accounts.size {
+    other == source or @unused_share(other) == (old self).share_at(other, now)
+  }
+
   claim if result > entitled { @left * @period >= @unused_shares * (@period_end - now) }
 
   // Within its share, it's only cut short by the end of the period or of the whole allowance.
@@ -68,13 +76,25 @@ pub fn Allowance.grant(edit self, source: Size, now: Instant, wanted: Int) -> Sp
   time_left = @period_end - now
   if time_left > @period { return 0 }
 
-  own = @unused_share(source)
-  held_for_others = (@unused_shares - own).mul_div(time_left, @period, :ceiling) else never
+  var account = @accounts[source]
+  if account.period_end != @period_end {
+    account = Account { period_end: @period_end, unused_share: @share }
+  }
+
+  if not replace(edit account.has_asked, true) { @askers += 1 }
+
+  // The lead is how far this source is ahead of the average asker. If that weren't held back too,
+  // whoever is spinning would take each bit of time as soon as it's released.
+  lead = max(account.granted - (@per_period - @left) / @askers, 0)
+  own = account.unused_share
+  held_for_others = (@unused_shares - own + lead).mul_div(time_left, @period, :ceiling) else never
   available = max(min(own, @left), @left - held_for_others)
   granted = min(min(wanted, time_left), available)
 
   from_own = min(granted, own)
-  @accounts[source] = Account { period_end: @period_end, unused_share: own - from_own }
+  account.unused_share -= from_own
+  account.granted += granted
+  @accounts[source] = account
   @unused_shares -= from_own
   @left -= granted
   granted
@@ -92,14 +112,22 @@ fn Allowance.start_period(edit self, now: Instant) {
   @left = @per_period
   @share = @per_period / @accounts.size
   @unused_shares = @share * @accounts.size
+  @askers = 0
 }
 
-fn Allowance.unused_share(self, source: Size) -> Span {
+// What's left of a source's own share, if time is asked for at `now`.
+spec fn Allowance.share_at(self, source: Size, now: Instant) -> Int {
+  require source < @accounts.size
+
+  if now < @period_end { @unused_share(source) } else { @per_period / @accounts.size }
+}
+
+spec fn Allowance.unused_share(self, source: Size) -> Span {
   require source < @accounts.size
 
   @accounts[source].unused_in(@period_end, @share)
 }
 
-fn Account.unused_in(self, period_end: Int, share: Span) -> Span {
+spec fn Account.unused_in(self, period_end: Int, share: Span) -> Span {
   if @period_end == period_end { @unused_share } else { share }
 }

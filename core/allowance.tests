@@ -65,7 +65,13 @@ test "a source that's added during a period has a share from the next one" {
   expect allowance.grant(1, 1000, 1000) == 200
 }
 
-test "idle shares go to whoever asks first, but a rival still gets its own share of 50" {
+test "busy sources split what idle ones leave almost evenly" {
   var allowance = shared_among(8)
-  expect allowance.compete(2) == [341, 58]
+  expect allowance.compete(2) == [203, 196]
+}
+
+test "a rival that asks only once doesn't keep a busy source from the rest" {
+  var allowance = shared_among(8)
+  expect allowance.grant(7, 0, 1) == 1
+  expect allowance.compete(1) == [398]
 }

@@ -46,6 +46,8 @@ pub type Source {
   pub readonly phase: Phase = :asleep,
   // The end of the latest grant. It outlasts the events that are found, so one grant serves many.
   pub readonly granted_until: Int = 0,
+  // Whether the worker last stopped polling because the allowance had nothing for it.
+  was_refused: Bool = false,
 }
 
 pub fn Source.new(limits: Limits) -> Source { Source { limits, traffic: Traffic.new() } }
@@ -62,7 +64,10 @@ pub fn Source.arrived(edit self, at: Instant, count: Count) -> WakerAction {
       :nothing
     }
     :asleep => {
-      Tuning { hold, batch, .. } = @tuning()
+      Tuning { spin, batch, hold } = @tuning()
+
+      // After a lull, a busy source goes straight back to polling.
+      if spin > 0 and not @was_refused { return @wake() }
       @add_to_batch(Batch { hold, deadline: at + hold, missing: batch }, at, count)
     }
     :gathering(batch) => @add_to_batch(batch, at, count)
@@ -112,6 +117,7 @@ pub fn Source.found_nothing(
     wanted = idle_since + @tuning().spin - now
     granted = if wanted > 0 { allowance.grant(account, now, wanted) } else { 0 }
     if granted == 0 {
+      @was_refused = wanted > 0
       @phase = :checking
       return :last_check
     }

@@ -135,12 +135,13 @@ test "bursts are polled, and the pauses between them are slept through" {
     world.run((_, now) => if now % millisecond < 100 * microsecond { microsecond } else { none })[0]
   expect bursty.wake_ups <= bursty.events / 50
   expect bursty.spin_time <= run_time / 10
+  expect bursty.longest_wait == wake_cost
 }
 
 test "two busy sources among idle ones use most of the allowance, and neither is starved" {
-  var world = World.new(spin_allowance: period / 2, sources: 6)
+  var world = World.new(spin_allowance: period / 2, sources: each(2, 20))
   totals = world.run((index, _) => if index < 2 { 2 * microsecond } else { none })
   allowed = run_time / 2
   expect allowed / 2 <= totals.sum(total => total.spin_time) <= allowed
-  expect totals[..2].all(total => total.spin_time >= allowed / 4)
+  expect totals[..2].all(total => total.spin_time >= allowed / 3)
 }
