@@ -34,21 +34,22 @@ fn send(source: SourceId, load: Load) {
   while unsent > 0 or timer is not none {
     time = now()
     if timer is some(deadline) and time >= deadline {
-      timer = obey(Governed.timer_fired(source, time))
+      timer = obey(Governed.timer_fired(source, time), due: deadline)
     } else if unsent > 0 and time >= next_at {
       Inbox.push(time)  // An event has to be in the queue before it's reported.
-      timer = obey(Governed.arrived(source, time, 1))
+      timer = obey(Governed.arrived(source, time, 1), due: time)
       unsent -= 1
       next_at = time + load.gap
     }
   }
 }
 
-// Wakes the worker if that's called for, and returns the deadline to set the timer to.
-fn obey(action: WakerAction) -> Int? {
+// Wakes the worker if that's called for, and returns the deadline to set the timer to. A wake-up's
+// cost is counted from when it was due, so that the governor learns to allow for a late timer.
+fn obey(action: WakerAction, due: Instant) -> Int? {
   match action {
     :wake => {
-      Inbox.ring(now())
+      Inbox.ring(due)
       none
     }
     :gather(deadline) => deadline
