@@ -81,6 +81,20 @@ test "one report can fill a batch" {
   expect governor.arrived(id, start, count: each(3, 1 << 56)) == :wake
 }
 
+test "each event of a report counts toward max_batch" {
+  var (governor, id) = trained_source(5000, Limits { ..relaxed, max_batch: 6 })
+  (first, second) = each((1, 4), (4, 1), (2, 3))
+  expect governor.arrived(id, start, count: first) == :gather(start + 50_000)
+  expect governor.arrived(id, start, count: second) == :gather(start + 50_000)
+  expect governor.arrived(id, start) == :wake
+}
+
+test "a report that overfills a batch wakes the worker" {
+  var (governor, id) = trained_source(20_000)
+  expect governor.arrived(id, start) == :gather(start + 80_000)
+  expect governor.arrived(id, start, count: each(3, 1 << 56)) == :wake
+}
+
 test "a batch that doesn't fill is handed over at its deadline, and no sooner" {
   var (governor, id) = trained_source(20_000)
   expect governor.arrived(id, start) == :gather(start + 80_000)

@@ -68,6 +68,45 @@ pub fn no_event_waits_too_long(edit governor: Governor, limits: Limits, calls: [
   true
 }
 
+// Once `max_batch` events have been reported for a sleeping worker, a wake-up has been ordered.
+pub fn a_full_batch_wakes_the_worker(
+  edit governor: Governor,
+  limits: Limits,
+  calls: [Call],
+) -> Bool {
+  claim result
+
+  watched = governor.add_source(limits)
+  var is_asleep = true, room: Int = limits.max_batch
+  for call in calls {
+    invariant governor.has(watched) and governor.sources[watched.index].limits == limits
+    invariant match governor.sources[watched.index].phase {
+      :asleep => room == limits.max_batch
+      :gathering(batch) => batch.missing <= room
+      else => not is_asleep
+    }
+
+    match call {
+      :arrived(id, at, count) if id == watched => {
+        if governor.arrived(id, at, count) is :wake { is_asleep = false }
+        if is_asleep { room -= count }
+      }
+      :timer_fired(id, now) if id == watched => {
+        if governor.timer_fired(id, now) is :wake { is_asleep = false }
+      }
+      :polled(id, now, found) if id == watched => {
+        is_asleep = governor.polled(id, now, found) is :sleep
+        room = limits.max_batch
+      }
+      else => make_call(edit governor, call)
+    }
+
+    if is_asleep and room <= 0 { return false }
+  }
+
+  true
+}
+
 // A worker is told to sleep exactly when its last check was empty, and nothing has been reported
 // since it was told to make that check.
 pub fn sleep_follows_a_last_check(edit governor: Governor, limits: Limits, calls: [Call]) -> Bool {

@@ -5,7 +5,8 @@ import ./units { Span }
 pub data Limits {
   // The longest that an event may be scheduled to wait, from its arrival until its worker runs.
   delay_limit: Span,
-  // Wakes the worker once this many events are waiting. Set it if the source's queue can fill up.
+  // Wakes the worker once this many events are waiting. Set it if the source's queue can fill up,
+  // and leave room for those that arrive while the worker is waking.
   max_batch: Int where it >= 1 = Int.max_value(),
   // Gathers enough events for wake-ups to take about this much of the time, if the limits allow.
   waking_percent: Int where 1 <= it <= 100 = 10,
