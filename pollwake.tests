@@ -189,3 +189,21 @@ test "a busy source that slept through a lull is woken at once" {
   expect governor.polled(id, start + 10_000, found: 0) == :sleep
   expect governor.arrived(id, start + 11_000) == :wake
 }
+
+test "a source that was refused in one period is woken at once after a lull in the next" {
+  var governor = Governor.new(spin_allowance: 10_000, period: millisecond)
+  id = governor.add_trained(2000)
+  expect governor.polled(id, start, found: 0) == :spin(start + 10_000)
+  expect governor.polled(id, start + 9000, found: 1) == :poll_again
+  expect governor.polled(id, start + 10_000, found: 0) == :last_check
+  expect governor.polled(id, start + 10_000, found: 0) == :sleep
+  expect governor.arrived(id, start + 11_000) == :gather(start + 107_000)
+  expect governor.timer_fired(id, start + 107_000) == :wake
+  expect governor.polled(id, start + 112_000, found: 1) == :poll_again
+
+  next = start + millisecond
+  expect governor.polled(id, next, found: 0) == :spin(next + 10_000)
+  expect governor.polled(id, next + 10_000, found: 0) == :last_check
+  expect governor.polled(id, next + 10_000, found: 0) == :sleep
+  expect governor.arrived(id, next + 11_000) == :wake
+}

@@ -134,6 +134,48 @@ pub fn sleep_follows_a_last_check(edit governor: Governor, limits: Limits, calls
   true
 }
 
+// If a worker had spun for as long as its traffic called for when it was told to stop, and its
+// source is still polled, then the next event wakes it at once. An earlier refusal doesn't matter.
+pub fn polling_resumes_after_a_lull(
+  edit governor: Governor,
+  limits: Limits,
+  calls: [Call],
+) -> Bool {
+  claim result
+
+  watched = governor.add_source(limits)
+  var spinning_since: Instant? = none, spun_in_full = true, is_in_lull = true
+  for call in calls {
+    invariant governor.has(watched)
+    invariant governor.sources[watched.index].was_refused != spun_in_full
+    invariant is_in_lull == (governor.sources[watched.index].phase is :asleep)
+    invariant match governor.sources[watched.index].phase {
+      :spinning(since) => spinning_since == since
+      else => spinning_since is none
+    }
+
+    match call {
+      :polled(id, now, found) if id == watched => {
+        since = spinning_since else now
+        action = governor.polled(id, now, found)
+        if action is :last_check { spun_in_full = now - since >= governor.tuning(id).spin }
+        spinning_since = if action is :spin(_) { since } else { none }
+        is_in_lull = action is :sleep
+      }
+      :arrived(id, at, count) if id == watched => {
+        action = governor.arrived(id, at, count)
+        is_polled = governor.tuning(id).mode() is :polling
+        if is_in_lull and spun_in_full and is_polled and action != :wake { return false }
+
+        is_in_lull = false
+      }
+      else => make_call(edit governor, call)
+    }
+  }
+
+  true
+}
+
 // The time that the `:spin` answers add up to, within any one period, is at most the allowance.
 pub fn spinning_stays_within_allowance(
   allowance: Span,

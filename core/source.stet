@@ -47,7 +47,7 @@ pub type Source {
   // The end of the latest grant. It outlasts the events that are found, so one grant serves many.
   pub readonly granted_until: Int = 0,
   // Whether the worker last stopped polling because the allowance had nothing for it.
-  was_refused: Bool = false,
+  pub readonly was_refused: Bool = false,
 }
 
 pub fn Source.new(limits: Limits) -> Source { Source { limits, traffic: Traffic.new() } }
