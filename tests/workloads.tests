@@ -14,6 +14,9 @@ data Totals { events: Int = 0, wake_ups: Int = 0, spin_time: Int = 0, longest_wa
 
 type Worker {
   id: SourceId,
+  // Whether it stops reporting arrivals whenever it may, as if it masked an interrupt.
+  masks_arrivals: Bool,
+  is_masked: Bool = false,
   activity: Activity = :asleep,
   timer: Int? = none,
   arrival_times: List<Int> = [],
@@ -35,7 +38,7 @@ fn Worker.advance(edit self, edit governor: Governor, now: Int, has_arrival: Boo
 
   if has_arrival {
     @arrival_times.push(now)
-    @obey(governor.arrived(@id, now), now)
+    if not @is_masked { @obey(governor.arrived(@id, now), now) }
   }
 
   match @activity {
@@ -61,7 +64,9 @@ fn Worker.poll(edit self, edit governor: Governor, now: Int) {
   found = @arrival_times.size
   @arrival_times.clear()
   @totals.events += found
-  @activity = match governor.polled(@id, now, found) {
+  action = governor.polled(@id, now, found)
+  @is_masked = @masks_arrivals and action is :poll_again | :spin(_)
+  @activity = match action {
     :poll_again | :last_check => :polling
     :spin(deadline) => :spinning(deadline)
     :sleep => :asleep
@@ -75,9 +80,10 @@ fn World.new(
   sources: Size = 1,
   delay_limit: Int = 200 * microsecond,
 ) -> World {
+  masks_arrivals = each(false, true)
   var governor = Governor.new(spin_allowance, period), workers = List<Worker>()
   for _ in 0..sources {
-    workers.push(Worker { id: governor.add_source(Limits { delay_limit }) })
+    workers.push(Worker { id: governor.add_source(Limits { delay_limit }), masks_arrivals })
   }
 
   World { governor, workers, rng: random.new(each(1, 2, 3)) }

@@ -1,0 +1,84 @@
+// Checks what a Governor learns, above all from a caller that stops reporting arrivals as it polls.
+import pollwake { Estimates, Governor, Limits, SourceId, millisecond }
+import random
+
+fn new_source() -> (Governor, SourceId) {
+  var governor = Governor.new(spin_allowance: millisecond / 10, period: millisecond)
+  id = governor.add_source(Limits { delay_limit: millisecond })
+  (governor, id)
+}
+
+test "events that are found together are spread over the time since the last ones" {
+  var (governor, id) = new_source()
+  found = each(1, 2, 6)
+  for n in 0..=8 { _ = governor.polled(id, n * 6000, found) }
+  expect governor.estimates(id).typical_gap == 6000 / found
+}
+
+test "events that are found before they're reported don't hide those after the next sleep" {
+  var (governor, id) = new_source()
+  expect governor.polled(id, 0, found: 100) == :poll_again
+  expect governor.arrived(id, 0, count: 100) == :nothing
+  expect governor.polled(id, 0, found: 0) == :last_check
+  expect governor.polled(id, 0, found: 0) == :sleep
+  expect governor.arrived(id, 1000) == :wake
+  for n in 1..=8 { _ = governor.polled(id, n * 1000, found: 1) }
+  expect governor.estimates(id).typical_gap == 1000
+}
+
+test "a new source is woken at once until 8 gaps and 8 wake-ups have been measured" {
+  var (governor, id) = new_source()
+  (gaps, wake_ups) = (each(7, 8), each(7, 8))
+  for n in 0..=gaps { _ = governor.arrived(id, n * 1000) }
+  for _ in 0..wake_ups { governor.woke(id, 5000) }
+  expect governor.tuning(id).mode()
+    == if gaps == 8 and wake_ups == 8 { :polling } else { :immediate }
+}
+
+// A plain version of the learning, which keeps every measurement.
+type History {
+  gaps: List<Int> = List.filled(15, 1 << 55),
+  costs: List<Int> = List.filled(15, 0),
+  last_seen: Int? = none,
+}
+
+fn History.see_events(edit self, now: Int, count: Int) {
+  if @last_seen is some(previous) { @gaps.push((now - previous) / count) }
+  @last_seen = now
+}
+
+fn History.estimates(self) -> Estimates {
+  (gaps, costs) = (@gaps.last_items(15).sorted(), @costs.last_items(15).sorted())
+  Estimates { typical_gap: gaps[7], typical_wake_cost: costs[7], slowest_wake_cost: costs[14] }
+}
+
+test "each event is learned from once, when it's reported or else when it's found" (seed: u64) {
+  var (governor, id) = new_source()
+  var rng = random.new(seed), history = History {}
+  var now = 0, reported = 0, unreported = 0, must_report = true
+  for _ in 0..300 {
+    now += rng.below(5000)
+    count = rng.between(1, 4)
+    match rng.below(6) {
+      0 | 1 => if must_report or rng.below(3) == 0 {
+        _ = governor.arrived(id, now, count)
+        history.see_events(now, count)
+        reported += count
+      } else {
+        unreported += count
+      }
+      2 => {
+        cost = rng.below(10_000)
+        governor.woke(id, cost)
+        history.costs.push(cost)
+      }
+      else => {
+        must_report = governor.polled(id, now, reported + unreported) is :last_check | :sleep
+        if unreported > 0 { history.see_events(now, unreported) }
+        (reported, unreported) = (0, 0)
+      }
+    }
+
+    expect governor.estimates(id) == history.estimates()
+  }
+}
