@@ -10,6 +10,7 @@ pub type Window {
   oldest: Int where 0 <= it < capacity = 0,
   ascending: [Span; capacity],
 }
+  claim @ascending.is_sorted() and is_permutation(@ascending, @ring)
 
 // Returns a window that gives `assumed` as its median until most of its samples are real.
 pub fn Window.new(assumed: Span) -> Window {
@@ -18,17 +19,35 @@ pub fn Window.new(assumed: Span) -> Window {
 
 // Adds a sample, and forgets the oldest.
 pub fn Window.add(edit self, sample: Span) {
+  claim @samples() == (old self).samples()[1..] + [sample]
+
   forgotten = replace(edit @ring[@oldest], sample)
   @oldest = (@oldest + 1) % capacity
 
   // One pass skips the forgotten sample and merges in the new one. It never stops early, since a
   // branch on random gaps can't be predicted.
+  spec before = @ascending
+  prove before.has(forgotten)
+  spec skipped = before.find(forgotten) else 0
+  spec rest = before[..].without(skipped)
+  prove every i in 0..capacity { (before[i] < forgotten) == (i < skipped) }
+  prove is_permutation(rest + [sample], @ring)
   var carried: Span = sample
   for at in 0..capacity - 1 {
+    invariant every i in at..capacity { @ascending[i] == before[i] }
+    invariant every i in 1..at { @ascending[i - 1] <= @ascending[i] }
+    invariant if at > 0 { @ascending[at - 1] <= min(carried, rest[at - 1]) }
+    invariant is_permutation(@ascending[..at] + [carried], rest[..at] + [sample])
+
     (here, next) = (@ascending[at], @ascending[at + 1])
     kept: Span = if here < forgotten { here } else { next }
+    spec done = @ascending[..at]
+    prove kept == rest[at]
+    prove rest[..at + 1] == rest[..at] + [kept]
+    proof merging_keeps_samples(done, carried, kept, rest[..at], sample)
     @ascending[at] = min(kept, carried)
     carried = max(kept, carried)
+    prove @ascending[..at + 1] == done + [@ascending[at]]
   }
 
   @ascending[capacity - 1] = carried
@@ -37,3 +56,28 @@ pub fn Window.add(edit self, sample: Span) {
 pub fn Window.median(self) -> Span { @ascending[capacity / 2] }
 
 pub fn Window.longest(self) -> Span { @ascending[capacity - 1] }
+
+// The oldest comes first.
+pub spec fn Window.samples(self) -> [Span] { @ring[@oldest..] + @ring[..@oldest] }
+
+pub proof fn window_agrees_with_sorting(window: Window) {
+  claim window.median() == window.samples().sorted()[7]
+  claim window.longest() == window.samples().sorted()[14]
+
+  prove window.ring[..] == window.ring[..window.oldest] + window.ring[window.oldest..]
+  prove is_permutation(window.samples(), window.ring)
+  prove is_permutation(window.samples().sorted(), window.ascending)
+  prove window.samples().sorted() == window.ascending[..]
+}
+
+proof fn merging_keeps_samples(
+  done: [Span],
+  carried: Span,
+  kept: Span,
+  seen: [Span],
+  sample: Span,
+) {
+  require is_permutation(done + [carried], seen + [sample])
+
+  claim is_permutation(done + [min(kept, carried)] + [max(kept, carried)], seen + [kept] + [sample])
+}
