@@ -114,6 +114,22 @@ test "an older event that's reported late brings the deadline forward" {
   expect governor.arrived(id, start - 10_000) == :gather(start + 35_000)
 }
 
+test "a deadline leaves time for the slowest of the last 15 wake-ups" {
+  var (governor, id) = trained_source(20_000, Limits { delay_limit: 50_000 })
+  (faster_since, hold) = each((0, 26_000), (14, 26_000), (15, 45_000))
+  governor.woke(id, 24_000)
+  for _ in 0..faster_since { governor.woke(id, 5000) }
+  expect governor.arrived(id, start) == :gather(start + hold)
+}
+
+test "a batch keeps its size and deadline if a slower wake-up is reported meanwhile" {
+  var (governor, id) = trained_source(20_000, Limits { delay_limit: 50_000 })
+  expect governor.arrived(id, start) == :gather(start + 45_000)
+  governor.woke(id, each(24_000, 60_000))
+  expect governor.arrived(id, start + 1000) == :gather(start + 45_000)
+  expect governor.arrived(id, start + 2000) == :wake
+}
+
 test "a wake-up that's slower than the limit stops gathering until 15 more have been measured" {
   var (governor, id) = trained_source(20_000)
   governor.woke(id, 2 * millisecond)

@@ -19,19 +19,23 @@ fn make_call(edit governor: Governor, call: Call) {
   }
 }
 
-// While events wait for a sleeping worker, every answer either wakes it or gives a deadline within
-// the oldest one's delay limit. A timer that fires at that deadline wakes it.
+// While events wait for a sleeping worker, every answer either wakes it or gives a deadline that
+// leaves time for a wake-up within the oldest one's delay limit. That time is the slowest of the
+// last 15 costs that were reported before the batch began. A timer that fires at the deadline wakes
+// it.
 pub fn no_event_waits_too_long(edit governor: Governor, limits: Limits, calls: [Call]) -> Bool {
   claim result
 
   watched = governor.add_source(limits)
   var is_asleep = true, due: Int? = none, deadline = 0
+  var recent_costs: List<Span> = List.filled(15, 0), time_to_wake: Span = 0
   for call in calls {
     invariant governor.has(watched) and governor.sources[watched.index].limits == limits
+    invariant recent_costs == governor.sources[watched.index].traffic.wake_costs.samples()
     invariant match governor.sources[watched.index].phase {
       :asleep => is_asleep and due is none
       :gathering(batch) => is_asleep
-        and batch.hold <= limits.delay_limit
+        and batch.hold + time_to_wake <= limits.delay_limit
         and batch.deadline == deadline
         and due is some(latest)
         and deadline <= latest
@@ -42,7 +46,8 @@ pub fn no_event_waits_too_long(edit governor: Governor, limits: Limits, calls: [
     match call {
       :arrived(id, at, count) if id == watched => {
         answer = governor.arrived(id, at, count)
-        own_due = at + limits.delay_limit
+        if due is none { time_to_wake = recent_costs.max() else 0 }
+        own_due = at + limits.delay_limit - time_to_wake
         if is_asleep { due = min(due else own_due, own_due) }
       }
       :timer_fired(id, now) if id == watched => {
@@ -52,6 +57,10 @@ pub fn no_event_waits_too_long(edit governor: Governor, limits: Limits, calls: [
       :polled(id, now, found) if id == watched => {
         is_asleep = governor.polled(id, now, found) is :sleep
         due = none
+      }
+      :woke(id, cost) if id == watched => {
+        governor.woke(id, cost)
+        recent_costs = recent_costs[1..] + [cost]
       }
       else => make_call(edit governor, call)
     }

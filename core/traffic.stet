@@ -5,7 +5,7 @@ import ./window { Window }
 
 pub type Traffic {
   gaps: Window,
-  wake_costs: Window,
+  pub readonly wake_costs: Window,
   last_arrival: Instant? = none,
   // The events that were reported as they arrived, and that no poll has found yet. They mustn't be
   // counted again when one does.

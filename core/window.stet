@@ -55,7 +55,11 @@ pub fn Window.add(edit self, sample: Span) {
 
 pub fn Window.median(self) -> Span { @ascending[capacity / 2] }
 
-pub fn Window.longest(self) -> Span { @ascending[capacity - 1] }
+pub fn Window.longest(self) -> Span {
+  claim every sample in @samples() { sample <= result }
+
+  @ascending[capacity - 1]
+}
 
 // The oldest comes first.
 pub spec fn Window.samples(self) -> [Span] { @ring[@oldest..] + @ring[..@oldest] }
