@@ -41,13 +41,13 @@ fn main() {
 | Answer | The caller should |
 |-|-|
 | `:wake` | Wake the worker |
-| `:gather(deadline)` | Call `timer_fired(source, now)` at the deadline, which has these same answers |
-| `:nothing` | Do nothing |
+| `:gather(deadline)` | Set the source's timer for the deadline, unless it's set for sooner. When it fires, mark it as unset and then call `timer_fired(source, now)`, which has these same answers |
+| `:nothing` | Do nothing, and leave any timer set |
 
 - After a wake-up, call `woke(source, cost)` with the time from ordering it until the worker ran. If a timer ordered it, count from the deadline, so that later deadlines allow for a late timer.
 - Wake with something that's remembered, such as a semaphore or an eventfd, since `:wake` can come just before the worker begins to sleep.
 - You may stop reporting arrivals, as by masking an interrupt, from a `:poll_again` or a `:spin` until the next `:last_check`.
-- Threads share a Governor through a lock, as the demo does. Their reports may come out of order.
+- Threads share a Governor through a lock, as the demo does. Their reports may come out of order, and they may obey the answers later, outside the lock. So never cancel or postpone a timer: another thread may have set it for a newer answer than yours.
 - `Limits` also has `max_batch`, for a queue that can fill up, and `waking_percent`, which changes the tenth above.
 - `estimates(source)`, `tuning(source)` and `allowance_left(now)` show what's been learned and spent.
 

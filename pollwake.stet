@@ -68,8 +68,8 @@ pub fn Governor.arrived(edit self, id: SourceId, at: Instant, count: Count = 1) 
   @sources[id.index].arrived(at, count)
 }
 
-// Reports that the deadline of a `:gather` has come. A timer that's early or out of date is
-// harmless, so none has to be canceled.
+// Reports that the timer for a `:gather` has fired, and is no longer set. One that's early or out
+// of date is harmless, and has to be reported too, since the answer may be to set it again.
 pub fn Governor.timer_fired(edit self, id: SourceId, now: Instant) -> WakerAction {
   require @has(id)
 

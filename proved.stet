@@ -2,7 +2,9 @@
 // judges the governor only by the answers that it gives. Only the invariants look inside it.
 part promises/threads
 
-import ./pollwake { Count, Governor, Instant, Limits, Period, SourceId, Span, WakerAction }
+import ./pollwake {
+  Count, Governor, Instant, Limits, Period, SourceId, Span, WakerAction, WorkerAction,
+}
 
 pub type Call =
   | add_source(Limits)

@@ -15,13 +15,14 @@ pub type WorkerAction =
   // Sleep until woken.
   | sleep
 
-// What to do after reporting an arrival or a timer.
+// What to do after reporting an arrival or a timer. Never cancel or postpone a timer, since another
+// thread may have set it for a newer answer than yours.
 pub type WakerAction =
   // Wake the worker now.
   | wake
-  // Leave the worker asleep, and call `timer_fired` at this deadline. It replaces any earlier one.
+  // Leave the worker asleep, and set the timer for this deadline, unless it's set for sooner.
   | gather(Int)
-  // There's no need to wake the worker, or for a timer.
+  // Leave the worker and its timer as they are.
   | nothing
 
 pub type Phase =

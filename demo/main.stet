@@ -34,26 +34,24 @@ fn send(source: SourceId, load: Load) {
   while unsent > 0 or timer is not none {
     time = now()
     if timer is some(deadline) and time >= deadline {
-      timer = obey(Governed.timer_fired(source, time), due: deadline)
+      timer = none
+      obey(Governed.timer_fired(source, time), edit timer, due: deadline)
     } else if unsent > 0 and time >= next_at {
       Inbox.push(time)  // An event has to be in the queue before it's reported.
-      timer = obey(Governed.arrived(source, time, 1), due: time)
+      obey(Governed.arrived(source, time, 1), edit timer, due: time)
       unsent -= 1
       next_at = time + load.gap
     }
   }
 }
 
-// Wakes the worker if that's called for, and returns the deadline to set the timer to. A wake-up's
-// cost is counted from when it was due, so that the governor learns to allow for a late timer.
-fn obey(action: WakerAction, due: Instant) -> Int? {
+// A wake-up's cost is counted from when it was due, so that the governor learns to allow for a late
+// timer. The timer is only ever brought forward, which stays safe if several threads share it.
+fn obey(action: WakerAction, edit timer: Int?, due: Instant) {
   match action {
-    :wake => {
-      Inbox.ring(due)
-      none
-    }
-    :gather(deadline) => deadline
-    :nothing => none
+    :wake => Inbox.ring(due)
+    :gather(deadline) => timer = min(timer else deadline, deadline)
+    :nothing => {}
   }
 }
 

@@ -67,3 +67,115 @@ pub fn no_event_is_stranded(edit governor: Governor, limits: Limits, steps: [Ste
   is_stranded = worker is :asleep and queued > 0 and unreported == 0 and not has_timer
   not is_stranded
 }
+
+// One step of threads that hold the governor's lock only to report. Obeying an answer is then a
+// step of its own, and any number of senders and timers can be about to obey one.
+pub type LateStep =
+  | push_events(Count)
+  | report_arrivals(Instant, Count)
+  // A sender sees that arrivals aren't being reported, some time after it queued an event.
+  | skip_report
+  // The timer may fire at any time, and is no longer set afterward.
+  | fire_timer
+  | report_timer(Instant)
+  // Obeys any one of the answers that senders and timers have been given, by its position.
+  | obey_as_waker(Size)
+  | poll(Count)
+  | report_poll(Instant)
+  | obey_as_worker
+  // The worker wakes, with or without a reason, and uses up any wake-up that was remembered.
+  | wake_up
+  | report_cost(Span)
+  | call_for_another_source(Call)
+
+type LateWorker = asleep | about_to_poll | about_to_report(Size) | about_to_obey(WorkerAction)
+
+// However late the answers are obeyed, and in whatever order, a worker never sleeps beside a queued
+// event unless a report or a wake-up is on its way, or a timer is set or about to be for no later
+// than the latest deadline. This needs a timer that's never canceled or postponed.
+pub fn late_answers_strand_no_event(
+  edit governor: Governor,
+  limits: Limits,
+  steps: [LateStep],
+) -> Bool {
+  claim result
+
+  id = governor.add_source(limits)
+  var worker = LateWorker.asleep, queued = 0, unreported = 0, is_reporting = true
+  var unobeyed = List<WakerAction>(), is_signaled = false
+  var timer: Int? = none, unreported_timers = 0, deadline = 0
+  for step in steps {
+    invariant governor.has(id) and queued >= 0 and unreported >= 0 and unreported_timers >= 0
+    invariant match governor.sources[id.index].phase {
+      :awake | :spinning(_) =>
+        worker is not :asleep | :about_to_obey(:sleep) or is_signaled or unobeyed.has(:wake)
+      :checking => match worker {
+        :asleep => false
+        :about_to_poll => is_reporting
+        :about_to_report(found) => is_reporting and (found > 0 or queued <= unreported)
+        :about_to_obey(action) => action is :last_check
+      }
+      :asleep => is_reporting
+        and queued <= unreported
+        and worker is not :about_to_obey(:poll_again | :spin(_))
+      :gathering(batch) => batch.deadline == deadline
+        and (unreported_timers > 0 or will_fire_by(deadline, timer, unobeyed))
+    }
+
+    var answer: WakerAction? = none
+    match step {
+      :push_events(count) => {
+        queued += count
+        unreported += count
+      }
+      :report_arrivals(at, count) => if unreported >= count {
+        unreported -= count
+        answer = governor.arrived(id, at, count)
+      }
+      :skip_report => if unreported > 0 and not is_reporting { unreported -= 1 }
+      :fire_timer => {
+        timer = none
+        unreported_timers += 1
+      }
+      :report_timer(now) => if unreported_timers > 0 {
+        unreported_timers -= 1
+        answer = governor.timer_fired(id, now)
+      }
+      :obey_as_waker(position) => if position < unobeyed.size {
+        match unobeyed.remove(position) {
+          :wake => is_signaled = true
+          :gather(time) => timer = min(timer else time, time)
+          :nothing => {}
+        }
+      }
+      :poll(most) => if worker is :about_to_poll {
+        found = min(queued, most)
+        queued -= found
+        worker = :about_to_report(found)
+      }
+      :report_poll(now) => if worker is :about_to_report(found) {
+        worker = :about_to_obey(governor.polled(id, now, found))
+      }
+      :obey_as_worker => if worker is :about_to_obey(action) {
+        if action is not :sleep { is_reporting = action is :last_check }
+        worker = if action is :sleep { :asleep } else { :about_to_poll }
+      }
+      :wake_up => if worker is :asleep { (worker, is_signaled) = (:about_to_poll, false) }
+      :report_cost(cost) => governor.woke(id, cost)
+      :call_for_another_source(call) => if not call.is_for(id) { make_call(edit governor, call) }
+    }
+
+    action = answer else continue
+    unobeyed.push(action)
+    if action is :gather(time) { deadline = time }
+  }
+
+  will_be_woken = is_signaled or unobeyed.has(:wake)
+  has_timer = unreported_timers > 0 or will_fire_by(deadline, timer, unobeyed)
+  is_stranded = worker is :asleep and queued > unreported and not will_be_woken and not has_timer
+  not is_stranded
+}
+
+fn will_fire_by(deadline: Int, timer: Int?, unobeyed: [WakerAction]) -> Bool {
+  (timer is some(time) and time <= deadline) or unobeyed.has(:gather(deadline))
+}
