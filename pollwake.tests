@@ -184,6 +184,16 @@ test "a spin that crosses into the next period is charged to both" {
   expect governor.allowance_left(start) == 0 and governor.allowance_left(next) == 19_000
 }
 
+test "a spin ends on time, even if short periods keep renewing the allowance" {
+  var governor = Governor.new(spin_allowance: 1000, period: 1000)
+  id = governor.add_trained(2000)
+  for now in start..start + 10_000 by 1000 {
+    expect governor.polled(id, now, found: 0) == :spin(now + 1000)
+  }
+
+  expect governor.polled(id, start + 10_000, found: 0) == :last_check
+}
+
 test "sources spin on the same allowance" {
   var (governor, id) = trained_source(2000)
   other = governor.add_trained(100)

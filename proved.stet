@@ -154,6 +154,59 @@ pub fn sleep_follows_a_last_check(edit governor: Governor, limits: Limits, calls
   true
 }
 
+// A worker whose polls stay empty is never told to spin for longer, in all, than five of the
+// slowest wake-up that has been reported. Once that time has passed, it's told to make its last
+// check.
+pub fn an_idle_worker_stops_spinning(
+  edit governor: Governor,
+  limits: Limits,
+  calls: [Call],
+) -> Bool {
+  claim result
+
+  watched = governor.add_source(limits)
+  var slowest: Span = 0, latest_poll: Instant = 0, idle_since: Instant? = none, is_checking = false
+  for call in calls {
+    invariant governor.has(watched) and (idle_since else 0) <= latest_poll
+    invariant every cost in governor.sources[watched.index].traffic.wake_costs.samples() {
+      cost <= slowest
+    }
+
+    invariant governor.sources[watched.index].granted_until
+      <= (idle_since else latest_poll) + 5 * slowest
+    invariant is_checking == (governor.sources[watched.index].phase is :checking)
+    invariant if governor.sources[watched.index].phase is :spinning(since) {
+      idle_since is some(time) and since <= time
+    } else {
+      idle_since is none
+    }
+
+    match call {
+      :polled(id, now, found) if id == watched => {
+        // This is `now`, unless the worker's clock ran backward.
+        latest_poll = max(latest_poll, now)
+        since: Instant = idle_since else latest_poll
+        stop_by = since + 5 * slowest
+        action = governor.polled(id, now, found)
+        if action is :spin(deadline) and deadline > stop_by { return false }
+        if found == 0 and now >= stop_by and not is_checking and action != :last_check {
+          return false
+        }
+
+        idle_since = if action is :spin(_) { since } else { none }
+        is_checking = action is :last_check
+      }
+      else => {
+        make_call(edit governor, call)
+        if call is :woke(id, cost) and id == watched { slowest = max(slowest, cost) }
+        if call is :arrived(id, _, _) and id == watched { is_checking = false }
+      }
+    }
+  }
+
+  true
+}
+
 // If a worker had spun for as long as its traffic called for when it was told to stop, and its
 // source is still polled, then the next event wakes it at once. An earlier refusal doesn't matter.
 pub fn polling_resumes_after_a_lull(

@@ -53,7 +53,11 @@ pub fn Window.add(edit self, sample: Span) {
   @ascending[capacity - 1] = carried
 }
 
-pub fn Window.median(self) -> Span { @ascending[capacity / 2] }
+pub fn Window.median(self) -> Span {
+  claim @samples().has(result)
+
+  @ascending[capacity / 2]
+}
 
 pub fn Window.longest(self) -> Span {
   claim every sample in @samples() { sample <= result }
