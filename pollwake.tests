@@ -202,6 +202,29 @@ test "sources spin on the same allowance" {
   expect governor.allowance_left(start) == 10_000
 }
 
+// Has a worker find an event and then nothing, and returns how long it's told to spin for.
+fn Governor.spin_after_event(edit self, id: SourceId, now: Instant) -> Int {
+  _ = @polled(id, now, found: 1)
+  if @polled(id, now, found: 0) is :spin(deadline) { deadline - now } else { 0 }
+}
+
+test "a busy source is refused the time that's held for one that starts late" {
+  var governor = Governor.new(spin_allowance: 8000, period: millisecond)
+  (busy, late) = (governor.add_trained(2000), governor.add_trained(2000))
+  expect governor.spin_after_event(busy, start) == 4000
+  expect governor.spin_after_event(busy, start + 250_000) == 1000
+  expect governor.spin_after_event(late, start + 300_000) == 3000
+}
+
+test "the time that's held for several sources goes to the first that asks within its share" {
+  var governor = Governor.new(spin_allowance: 9000, period: millisecond)
+  (busy, first, second) =
+    (governor.add_trained(2000), governor.add_trained(2000), governor.add_trained(2000))
+  expect governor.spin_after_event(busy, start + 500_000) == 6000
+  expect governor.spin_after_event(first, start + 500_000) == 3000
+  expect governor.spin_after_event(second, start + 500_000) == 0
+}
+
 test "nothing spins without an allowance" {
   var governor = Governor.new(spin_allowance: 0, period: millisecond)
   id = governor.add_trained(2000)

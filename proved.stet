@@ -1,7 +1,8 @@
 // The package's promises, for every sequence of calls. Each function here plays a caller, and
 // judges the governor only by the answers that it gives. Only the invariants look inside it.
-part promises/threads
+part promises/sharing, promises/threads
 
+import ./core/allowance { unused_shares_add_up }
 import ./pollwake {
   Count, Governor, Instant, Limits, Period, SourceId, Span, WakerAction, WorkerAction,
 }
@@ -247,43 +248,4 @@ pub fn polling_resumes_after_a_lull(
   }
 
   true
-}
-
-// The time that the `:spin` answers add up to, within any one period, is at most the allowance.
-pub fn spinning_stays_within_allowance(
-  allowance: Span,
-  period: Period,
-  period_start: Instant,
-  calls: [Call],
-) -> Bool {
-  require period_start % period == 0
-
-  claim result
-
-  period_end = period_start + period
-  var governor = Governor.new(allowance, period), deadlines = List<Int>(), granted = 0
-  for call in calls {
-    invariant governor.allowance.per_period == allowance and governor.allowance.period == period
-    invariant deadlines.size == governor.sources.size
-    invariant every index, source in governor.sources { source.granted_until == deadlines[index] }
-    invariant 0 <= granted <= allowance
-    invariant if governor.allowance.period_end < period_end { granted == 0 }
-    invariant if governor.allowance.period_end == period_end {
-      granted + governor.allowance.left == allowance
-    }
-
-    :polled(id, now, found) = call else {
-      make_call(edit governor, call)
-      if call is :add_source(_) { deadlines.push(0) }
-      continue
-    }
-
-    if governor.has(id) and governor.polled(id, now, found) is :spin(until) {
-      // Time up to the worker's previous deadline has been counted already.
-      from = max(now, replace(edit deadlines[id.index], until))
-      granted += max(min(until, period_end) - max(from, period_start), 0)
-    }
-  }
-
-  granted <= allowance
 }

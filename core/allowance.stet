@@ -19,7 +19,7 @@ pub type Allowance {
   pub readonly period_end: Int where it >= 0 = 0,
   pub readonly left: Span = 0,
   share: Span = 0,
-  unused_shares: Span = 0,
+  pub readonly unused_shares: Span = 0,
   askers: Size = 0,  // How many sources have asked for time.
 }
   claim @left <= @per_period and @period_end % @period == 0
@@ -68,6 +68,11 @@ pub fn Allowance.grant(edit self, source: Size, now: Instant, wanted: Int) -> Sp
   // Within its share, it's only cut short by the end of the period or of the whole allowance.
   claim if now >= @period_end - @period and result < min(wanted, entitled) {
     now + result == @period_end or @left == 0
+  }
+
+  // The first to ask in a period is never refused, so the grants show when each period began.
+  claim if now >= old @period_end {
+    @period_end == (now / @period + 1) * @period and (result > 0 or wanted == 0 or @per_period == 0)
   }
 
   if now >= @period_end { @start_period(now) }
@@ -122,7 +127,7 @@ spec fn Allowance.share_at(self, source: Size, now: Instant) -> Int {
   if now < @period_end { @unused_share(source) } else { @per_period / @accounts.size }
 }
 
-spec fn Allowance.unused_share(self, source: Size) -> Span {
+pub spec fn Allowance.unused_share(self, source: Size) -> Span {
   require source < @accounts.size
 
   @accounts[source].unused_in(@period_end, @share)
@@ -130,4 +135,15 @@ spec fn Allowance.unused_share(self, source: Size) -> Span {
 
 spec fn Account.unused_in(self, period_end: Int, share: Span) -> Span {
   if @period_end == period_end { @unused_share } else { share }
+}
+
+pub proof fn unused_shares_add_up(allowance: Allowance, shares: [Int]) {
+  require shares.size == allowance.accounts.size
+  require every source, share in shares { allowance.unused_share(source) == share }
+
+  claim shares.sum() == allowance.unused_shares
+
+  prove shares == allowance.accounts.map(
+    account => Int(account.unused_in(allowance.period_end, allowance.share))
+  )
 }

@@ -1,0 +1,211 @@
+// The `:spin` answers stay within the allowance, and respect each source's share of it.
+part of proved
+
+// The time that the `:spin` answers add up to, within any one period, is at most the allowance.
+pub fn spinning_stays_within_allowance(
+  allowance: Span,
+  period: Period,
+  period_start: Instant,
+  calls: [Call],
+) -> Bool {
+  require period_start % period == 0
+
+  claim result
+
+  period_end = period_start + period
+  var governor = Governor.new(allowance, period), deadlines = List<Int>(), granted = 0
+  for call in calls {
+    invariant governor.allowance.per_period == allowance and governor.allowance.period == period
+    invariant deadlines.size == governor.sources.size
+    invariant every index, source in governor.sources { source.granted_until == deadlines[index] }
+    invariant 0 <= granted <= allowance
+    invariant if governor.allowance.period_end < period_end { granted == 0 }
+    invariant if governor.allowance.period_end == period_end {
+      granted + governor.allowance.left == allowance
+    }
+
+    :polled(id, now, found) = call else {
+      make_call(edit governor, call)
+      if call is :add_source(_) { deadlines.push(0) }
+      continue
+    }
+
+    if governor.has(id) and governor.polled(id, now, found) is :spin(until) {
+      // Time up to the worker's previous deadline has been counted already.
+      from = max(now, replace(edit deadlines[id.index], until))
+      granted += max(min(until, period_end) - max(from, period_start), 0)
+    }
+  }
+
+  granted <= allowance
+}
+
+// What a caller can work out about the latest period, from the `:spin` answers alone.
+type Ledger {
+  allowance: Span,
+  period: Period,
+  period_end: Int = 0,
+  left: Int = 0,
+  // These have an item for each source.
+  deadlines: List<Int> = [],
+  unused_shares: List<Int> = [],
+}
+
+// Makes a call that isn't a poll.
+fn Ledger.pass_on(edit self, edit governor: Governor, call: Call) {
+  proved require @agrees_with(governor) and call is not :polled(_, _, _)
+
+  claim @agrees_with(governor)
+
+  make_call(edit governor, call)
+  if call is :add_source(_) {
+    @deadlines.push(0)
+    @unused_shares.push(0)
+  }
+}
+
+// Reports a poll, and charges the source for any new time that the answer grants.
+fn Ledger.poll(
+  edit self,
+  edit governor: Governor,
+  id: SourceId,
+  now: Instant,
+  found: Size,
+) -> WorkerAction {
+  proved require @agrees_with(governor) and governor.has(id)
+
+  claim @agrees_with(governor)
+
+  action = governor.polled(id, now, found)
+  :spin(until) = action else return action
+  granted = until - max(now, replace(edit @deadlines[id.index], until))
+  if granted == 0 { return action }
+  if now >= @period_end {
+    @period_end = (now / @period + 1) * @period
+    @left = @allowance
+    @unused_shares = List.filled(@deadlines.size, @allowance / @deadlines.size)
+  }
+
+  @unused_shares[id.index] = max(@unused_shares[id.index] - granted, 0)
+  @left -= granted
+  prove @unused_shares[id.index] == governor.allowance.unused_share(id.index)
+  action
+}
+
+spec fn Ledger.agrees_with(self, governor: Governor) -> Bool {
+  @allowance > 0
+    and @allowance == governor.allowance.per_period
+    and @period == governor.allowance.period
+    and @period_end == governor.allowance.period_end
+    and @left == governor.allowance.left
+    and @deadlines.size == governor.sources.size
+    and @unused_shares.size == governor.sources.size
+    and (every index, source in governor.sources { source.granted_until == @deadlines[index] })
+    and every index, unused in @unused_shares { governor.allowance.unused_share(index) == unused }
+}
+
+// What's left of a source's equal share, in the period of a poll at `now`.
+fn Ledger.share_at(self, id: SourceId, now: Instant) -> Int {
+  if now < @period_end { @unused_shares[id.index] } else { @allowance / @deadlines.size }
+}
+
+// A source that's granted more than its equal share of a period leaves the others their unused
+// shares, in proportion to how much of the period remains.
+pub fn borrowing_leaves_time_for_the_others(
+  allowance: Span,
+  period: Period,
+  calls: [Call],
+) -> ProofOnly<Bool> {
+  require allowance > 0
+
+  claim result
+
+  var governor = Governor.new(allowance, period), ledger = Ledger { allowance, period }
+  spec var is_fair = true
+  for call in calls {
+    invariant ledger.agrees_with(governor) and ledger.period == period
+    invariant is_fair
+
+    :polled(id, now, found) = call else {
+      ledger.pass_on(edit governor, call)
+      continue
+    }
+
+    if not governor.has(id) { continue }
+    share_ends = max(now, ledger.deadlines[id.index]) + ledger.share_at(id, now)
+    if ledger.poll(edit governor, id, now, found) is :spin(until) and until > share_ends {
+      proof unused_shares_add_up(governor.allowance, ledger.unused_shares)
+      prove governor.allowance.left * governor.allowance.period
+        >= governor.allowance.unused_shares * (governor.allowance.period_end - now)
+      spec held = ledger.unused_shares.sum() * (ledger.period_end - now)
+      prove ledger.left * period >= held
+      spec is_fair = is_fair and ledger.left * period >= held
+    }
+  }
+
+  proof_only(is_fair)
+}
+
+// A worker whose spin isn't over is granted the rest of it, as far as its equal share, the period
+// and what's left of the allowance go. That leaves out a poll that's timed before the latest
+// period.
+pub fn a_source_gets_its_share(
+  allowance: Span,
+  period: Period,
+  watched: SourceId,
+  calls: [Call],
+) -> Bool {
+  require allowance > 0
+
+  claim result
+
+  var governor = Governor.new(allowance, period), ledger = Ledger { allowance, period }
+  var spinning_since: Instant? = none, is_checking = false
+  for call in calls {
+    invariant ledger.agrees_with(governor)
+      and ledger.period == period
+      and ledger.allowance == allowance
+    invariant match if governor.has(watched) {
+      governor.sources[watched.index].phase
+    } else {
+      :asleep
+    } {
+      :spinning(since) => spinning_since == since and not is_checking
+      :checking => spinning_since is none and is_checking
+      else => spinning_since is none and not is_checking
+    }
+
+    :polled(id, now, found) = call else {
+      ledger.pass_on(edit governor, call)
+      if call is :arrived(id, _, _) and id == watched { is_checking = false }
+      continue
+    }
+
+    if not governor.has(id) { continue }
+    if id != watched {
+      _ = ledger.poll(edit governor, id, now, found)
+      continue
+    }
+
+    since = spinning_since else now
+    is_asking = found == 0 and not is_checking and now >= ledger.deadlines[id.index]
+    owed_until = min(since + governor.tuning(id).spin, now + ledger.owed_at(id, now))
+    action = ledger.poll(edit governor, id, now, found)
+    spins_until = if action is :spin(until) { until } else { now }
+    if is_asking and spins_until < owed_until { return false }
+    spinning_since = if action is :spin(_) { since } else { none }
+    is_checking = action is :last_check
+  }
+
+  true
+}
+
+// The most that a source can count on being granted at `now`.
+fn Ledger.owed_at(self, id: SourceId, now: Instant) -> Int {
+  if now < @period_end - @period { return 0 }
+  if now < @period_end {
+    return min(@share_at(id, now), min(@left, @period_end - now))
+  }
+
+  min(@share_at(id, now), (now / @period + 1) * @period - now)
+}
