@@ -65,7 +65,18 @@ test "each source is tuned by its own traffic" {
   expect governor.estimates(steady)
     == Estimates { typical_gap: 20_000, typical_wake_cost: 5000, slowest_wake_cost: 5000 }
   expect governor.tuning(steady) == Tuning { spin: 0, batch: 3, hold: 80_000 }
+  expect governor.estimates(quiet).typical_gap == millisecond
+  expect governor.tuning(quiet) == Tuning { spin: 0, batch: 1, hold: 0 }
   expect governor.arrived(quiet, start) == :wake
+}
+
+test "each source has its own batch and timer" {
+  var (governor, id) = trained_source(20_000)
+  other = governor.add_trained(20_000)
+  expect governor.arrived(id, start) == :gather(start + 80_000)
+  expect governor.arrived(other, start + 1000) == :gather(start + 81_000)
+  expect governor.timer_fired(other, start + 80_000) == :gather(start + 81_000)
+  expect governor.timer_fired(id, start + 80_000) == :wake
 }
 
 test "a full batch wakes the worker before its deadline" {

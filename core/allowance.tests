@@ -6,9 +6,9 @@ fn shared_among(sources: Size) -> Allowance {
 }
 
 // Has the first few sources ask to spin throughout a period, and returns what each one got.
-fn Allowance.compete(edit self, busy: Size) -> List<Int> {
+fn Allowance.compete(edit self, busy: Size, from: Instant = 0) -> List<Int> {
   var totals = List.filled(busy, 0)
-  for now in 0..1000 {
+  for now in from..from + 1000 {
     for source in 0..busy { totals[source] += @grant(source, now, 1) }
   }
 
@@ -74,4 +74,16 @@ test "a rival that asks only once doesn't keep a busy source from the rest" {
   var allowance = shared_among(8)
   expect allowance.grant(7, 0, 1) == 1
   expect allowance.compete(1) == [398]
+}
+
+test "those who asked in one period don't affect the split in the next" {
+  var allowance = shared_among(8)
+  _ = allowance.compete(each(1, 2, 8))
+  expect allowance.compete(2, from: 1000) == [203, 196]
+}
+
+test "what's left is known for the latest period and those after it" {
+  var allowance = shared_among(1)
+  expect allowance.grant(0, 1500, 100) == 100
+  expect [999, 1000, 1999, 2000].map(now => allowance.left_at(now)) == [0, 300, 300, 400]
 }

@@ -29,6 +29,15 @@ test "nothing is held if no other event is likely to come in time" {
   expect tuned(10_000, Limits { delay_limit: 18_000 }).mode() == :gathered
 }
 
+test "a busy source is polled even if its limit is too tight to gather" {
+  expect tuned(2000, Limits { delay_limit: each(0, 9999) })
+    == Tuning { spin: 10_000, batch: 1, hold: 0 }
+}
+
+test "events that share a reading of the clock are taken to be a nanosecond apart" {
+  expect tuned(each(0, 1)) == Tuning { spin: 5000, batch: 50_000, hold: 99_998 }
+}
+
 test "a batch fits in the source's queue" {
   expect tuned(10_000, Limits { delay_limit: 1_000_000, max_batch: 3 }).batch == 3
   expect tuned(10_000, Limits { delay_limit: 1_000_000, max_batch: 1 }).mode() == :immediate

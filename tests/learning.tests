@@ -26,6 +26,30 @@ test "events that are found before they're reported don't hide those after the n
   expect governor.estimates(id).typical_gap == 1000
 }
 
+test "reported events aren't counted again when they're found a few at a time" {
+  var (governor, id) = new_source()
+  for n in 0..20 { _ = governor.arrived(id, n * 1000) }
+  for n in 0..20 { _ = governor.polled(id, 20_000 + n, found: 1) }
+  expect governor.estimates(id).typical_gap == 1000
+}
+
+test "an event that's reported between an empty poll and its report is counted once" {
+  var (governor, id) = new_source()
+  for n in 0..=8 {
+    _ = governor.arrived(id, n * 1000)
+    expect governor.polled(id, n * 1000, found: 0) == :last_check
+    expect governor.polled(id, n * 1000 + 100, found: 1) == :poll_again
+  }
+
+  expect governor.estimates(id).typical_gap == 1000
+}
+
+test "an arrival that's reported out of order counts as a gap of zero" {
+  var (governor, id) = new_source()
+  for n in reverse 0..=8 { _ = governor.arrived(id, n * 1000) }
+  expect governor.estimates(id).typical_gap == 0
+}
+
 test "a new source is woken at once until 8 gaps and 8 wake-ups have been measured" {
   var (governor, id) = new_source()
   (gaps, wake_ups) = (each(7, 8), each(7, 8))
