@@ -220,7 +220,6 @@ pub fn polling_resumes_after_a_lull(
   watched = governor.add_source(limits)
   var spinning_since: Instant? = none, spun_in_full = true, is_in_lull = true
   for call in calls {
-    invariant governor.has(watched)
     invariant governor.sources[watched.index].was_refused != spun_in_full
     invariant is_in_lull == (governor.sources[watched.index].phase is :asleep)
     invariant match governor.sources[watched.index].phase {

@@ -142,8 +142,4 @@ pub proof fn unused_shares_add_up(allowance: Allowance, shares: [Int]) {
   require every source, share in shares { allowance.unused_share(source) == share }
 
   claim shares.sum() == allowance.unused_shares
-
-  prove shares == allowance.accounts.map(
-    account => Int(account.unused_in(allowance.period_end, allowance.share))
-  )
 }

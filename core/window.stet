@@ -24,14 +24,16 @@ pub fn Window.add(edit self, sample: Span) {
   forgotten = replace(edit @ring[@oldest], sample)
   @oldest = (@oldest + 1) % capacity
 
-  // One pass skips the forgotten sample and merges in the new one. It never stops early, since a
-  // branch on random gaps can't be predicted.
+  // For the proof, `rest` is the sorted samples without the first that equals the forgotten one.
   spec before = @ascending
   prove before.has(forgotten)
   spec skipped = before.find(forgotten) else 0
   spec rest = before[..].without(skipped)
   prove every i in 0..capacity { (before[i] < forgotten) == (i < skipped) }
   prove is_permutation(rest + [sample], @ring)
+
+  // One pass skips the forgotten sample and merges in the new one. It never stops early, since a
+  // branch on random gaps can't be predicted.
   var carried: Span = sample
   for at in 0..capacity - 1 {
     invariant every i in at..capacity { @ascending[i] == before[i] }
@@ -65,19 +67,17 @@ pub fn Window.longest(self) -> Span {
   @ascending[capacity - 1]
 }
 
-// The oldest comes first.
+// The samples in the order that they were added.
 pub spec fn Window.samples(self) -> [Span] { @ring[@oldest..] + @ring[..@oldest] }
 
 pub proof fn window_agrees_with_sorting(window: Window) {
   claim window.median() == window.samples().sorted()[7]
   claim window.longest() == window.samples().sorted()[14]
 
-  prove window.ring[..] == window.ring[..window.oldest] + window.ring[window.oldest..]
-  prove is_permutation(window.samples(), window.ring)
   prove is_permutation(window.samples().sorted(), window.ascending)
-  prove window.samples().sorted() == window.ascending[..]
 }
 
+// One step of the pass in `add` neither loses a sample nor repeats one.
 proof fn merging_keeps_samples(
   done: [Span],
   carried: Span,

@@ -88,7 +88,6 @@ fn Ledger.poll(
 
   @unused_shares[id.index] = max(@unused_shares[id.index] - granted, 0)
   @left -= granted
-  prove @unused_shares[id.index] == governor.allowance.unused_share(id.index)
   action
 }
 
