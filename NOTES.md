@@ -1,9 +1,10 @@
 # Notes
 
 ## Open questions
+- **Is spinning time held for each source, or for the others together?** We say together. A source that goes past its share must leave it, and it then goes to whoever first asks within their own. With three sources, one can take two thirds at half time, the next its third, and the last gets nothing until the next period. Holding time for each would mean refusing a source within its share while some allowance is left.
 - **Does spinning time that was granted, but not needed, go back to the allowance?** We say no, since the spec limits what's *granted*. A grant is a stretch of the clock, and is charged in full even if the worker spends part of it handling events. So real spinning can be well under the allowance.
 - **Is a period fixed or sliding?** We say fixed: one starts at each multiple of its length on the caller's clock.
-- **When does an event's wait end?** We say when its worker is running. So a wake-up is scheduled early enough for the slowest recent one to finish within the delay limit. Time in the queue of a worker that's awake isn't scheduled by the package, and isn't counted.
+- **When does an event's wait end?** We say when its worker is running. So a wake-up is scheduled early enough for the slowest of the last 15 to finish within the delay limit. A cost that's reported while a batch is being gathered only counts from the next batch, since `woke` has no answer that could move the timer. Time in the queue of a worker that's awake isn't scheduled by the package, and isn't counted.
 - **What is a wake-up's cost?** We take one length of time, from ordering the wake-up until the worker runs, as both its effort and its delay.
 
 ## Rules that must always hold
@@ -12,16 +13,21 @@
 3. An event that arrives for a sleeping worker either wakes it, or has a deadline that will.
 4. The spinning time granted in a period, to all sources together, never exceeds the allowance.
 5. A busy source can't take the spinning time that's being held for the others.
+6. A source that asks within its share is granted that time, as far as the period and the allowance go.
+7. A wake-up has been ordered once `max_batch` events are reported for a sleeping worker.
+8. A worker whose traffic has stopped is told to make its last check, and then to sleep.
+9. Rules 2 and 3 hold even if threads obey their answers out of order, provided that no timer is canceled or postponed.
 
 ## Other rules
 - A source's typical gap and wake-up cost are the medians of the last 15 of each, so its mode follows a change after 8.
 - A new source is woken at once, and never spins, until 8 gaps and 8 wake-ups have been measured.
 - Events that are reported or found together count as one gap, as if they had been evenly spread since the previous arrival.
+- An arrival that's reported with an earlier time than the one before it counts as a gap of zero.
 - A worker spins for five typical gaps, or for one wake-up's cost if that's longer.
 - A polled source that falls asleep in a lull is woken at once. It's only gathered after the allowance has refused it.
 - A batch is held for at most twice the time that it should take to fill, and keeps the size and hold that it began with.
 - One wake-up that's slower than the delay limit stops gathering until 15 more have been measured.
 - Every source has an equal share of each period, even if it's idle. Unused shares are released to the others steadily through the period, and nothing carries over.
-- A source that's added during a period can only borrow until the next one. Sources can't be removed.
+- A source that's added after a period's first grant can only borrow until the next period. Sources can't be removed.
 - A poll that's timed in a period before the latest one that anyone asked in gets no new spinning time.
 - Clock readings run from 0 to 2^62 ns, and lengths of time to 2^55 ns, which is over a year. A number outside its range is the caller's mistake, and panics.

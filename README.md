@@ -54,14 +54,31 @@ fn main() {
 A report takes constant time: we measured about 7 ns with a thousand sources, and 25 ns with a million.
 
 ## What's proved
-The first four hold for every sequence of calls, and are in [proved.stet](proved.stet).
-- **No event is scheduled to wait past its delay limit.** An event that's reported for a sleeping worker either wakes it or gets a deadline within the limit, and a timer at that deadline wakes it.
-- **A worker is only told to sleep after an empty last check,** with no arrival reported since it was told to make it.
-- **No event is stranded.** However a sender, a timer and a worker that follow the tables above interleave, the worker never sleeps beside a queued event unless a report is on its way or a timer is set.
-- **The spinning time granted in a period never exceeds the allowance.**
-- A source that asks for time within its equal share gets it, unless the period or the whole allowance has run out. One that takes more leaves the others their unused shares, in proportion to how much of the period remains.
-- The hold that's chosen for a batch leaves time for the slowest recent wake-up. Finding that wake-up, and setting the deadline that early, are only tested.
+These hold for every sequence of calls, including those for other sources. Each is proved of a Governor's answers, by a function that plays the caller.
+
+In [proved.stet](proved.stet):
+- **No event is scheduled to wait past its delay limit.** An event that's reported for a sleeping worker either wakes it or gets a deadline, and a timer at that deadline wakes it. The deadline leaves time, within the limit, for the slowest of the last 15 wake-ups that were reported before its batch began. A slower wake-up than those can overrun the limit.
+- **A wake-up has been ordered once `max_batch` events are reported for a sleeping worker.** That doesn't limit the size of one report, or what arrives while the worker is waking or awake, so a queue needs room for those too.
+- **A worker is told to sleep exactly when its last check is empty,** with no arrival reported since it was told to make it.
+- **A worker whose traffic has stopped is told to make its last check.** From its first empty poll, it's never told to spin for longer than five times the slowest wake-up that its source has reported.
+- **Polling resumes after a lull.** If a worker spun for as long as `tuning` asked before it slept, and its mode is still polling, the next event wakes it at once.
+
+In [promises/threads.stet](promises/threads.stet):
+- **No event is stranded.** However the senders, the timer and the worker interleave, and however late or out of order they obey their answers, the worker never sleeps beside a queued event unless a report or a wake-up is on its way, or the timer is set, or about to be, for no later than the last deadline given. That's for callers that follow the tables above, with a wake-up that's remembered and a timer that's never canceled or postponed.
+
+In [promises/sharing.stet](promises/sharing.stet):
+- **The spinning time granted in a period never exceeds the allowance.** A `:spin` counts from its poll, or from the worker's previous deadline if that's later, so this relies on a worker's clock not running backward.
+- **A source that takes more than its equal share leaves time for the others:** the total of their unused shares, in proportion to how much of the period remains. That time is held for them together, so one of them may find that another has had it.
+- **A source that wants to spin gets its equal share,** unless the period or the whole allowance has run out.
+
+In [core/window.stet](core/window.stet) and [pollwake.stet](pollwake.stet):
+- The median and the longest that are kept of the last 15 measurements are those that sorting them would give.
 - Reports don't allocate memory.
 
 ## What's only tested or checked
-Learning the gaps and costs, the choice of mode and batch, and how evenly busy sources split spare time are only tested, by examples and on simulated traffic. Each call checks that its source's number is in range, and panics if it isn't, but can't otherwise tell a source of another Governor. Whether your timers and wake-ups are really on time is up to your system.
+- Turning arrivals and polls into gaps is tested by examples, and against a plain version.
+- The choice of mode, spin, batch and hold, within the limits above, is tested by examples and on simulated traffic. So is how evenly busy sources split spare time. Each workload runs with every arrival reported, and again with none reported while the worker polls.
+- `allowance_left` is tested by examples.
+- The demo is tested under simulated interleavings, and so is a caller with two senders and a timer of its own.
+
+Each call checks at run time that its source's number is in range, and panics if it isn't, but can't otherwise tell a source of another Governor. Whether your timers and wake-ups are really on time is up to your system.
