@@ -54,7 +54,7 @@ fn main() {
 A report takes constant time: we measured about 7 ns with a thousand sources, and 25 ns with a million.
 
 ## What's proved
-These hold for every sequence of calls, including those for other sources. Each is proved of a Governor's answers, by a function that plays the caller.
+Those in bold hold for every sequence of calls, including calls for other sources. Each is proved of a Governor's answers, by a function that plays the caller.
 
 In [proved.stet](proved.stet):
 - **No event is scheduled to wait past its delay limit.** An event that's reported for a sleeping worker either wakes it or gets a deadline, and a timer at that deadline wakes it. The deadline leaves time, within the limit, for the slowest of the last 15 wake-ups that were reported before its batch began. A slower wake-up than those can overrun the limit.
