@@ -15,6 +15,18 @@ test "events that are found together are spread over the time since the last one
   expect governor.estimates(id).typical_gap == 6000 / found
 }
 
+test "steady traffic keeps its mode when it's reported in groups of different sizes" {
+  var (governor, id) = new_source()
+  for _ in 0..15 { governor.woke(id, 5000) }
+  var at = 0
+  for report in 0..20 {
+    count = if report % 2 == 0 { 1 } else { 8 }
+    _ = governor.arrived(id, at, count)
+    at += count * 20_000
+    if report >= 15 { expect governor.tuning(id).mode() == :gathered }
+  }
+}
+
 test "events that are found before they're reported don't hide those after the next sleep" {
   var (governor, id) = new_source()
   expect governor.polled(id, 0, found: 100) == :poll_again
