@@ -71,6 +71,25 @@ test "a new source is woken at once until 8 gaps and 8 wake-ups have been measur
     == if gaps == 8 and wake_ups == 8 { :polling } else { :immediate }
 }
 
+test "evenly spaced events are learned exactly, however they're grouped" (seed: u64) {
+  var (governor, id) = new_source()
+  var rng = random.new(seed), oldest = 0, reported = 0
+  gap = rng.between(1, millisecond)
+  for group in 0..60 {
+    count = rng.between(1, 64)
+    newest = oldest + (count - 1) * gap
+    if rng.below(2) == 0 {
+      _ = governor.arrived(id, oldest, count)
+      reported += count
+    } else {
+      _ = governor.polled(id, newest, found: replace(edit reported, 0) + count)
+    }
+
+    oldest = newest + gap
+    if group >= 8 { expect governor.estimates(id).typical_gap == gap }
+  }
+}
+
 // A plain version of the learning, which keeps every measurement.
 type History {
   gaps: List<Int> = List.filled(15, 1 << 55),
