@@ -94,13 +94,20 @@ test "evenly spaced events are learned exactly, however they're grouped" (seed: 
 type History {
   gaps: List<Int> = List.filled(15, 1 << 55),
   costs: List<Int> = List.filled(15, 0),
-  last_seen: Int? = none,
+  // Every event so far, with its time if that's known.
+  arrivals: List<Int?> = [],
 }
 
-fn History.see_events(edit self, now: Int, count: Int) {
-  if @last_seen is some(previous) { @gaps.push((now - previous) / count) }
-  @last_seen = now
+fn History.see_event(edit self, at: Int) {
+  if @arrivals.find_last_where(time => time is not none) is some(position)
+      and @arrivals[position] is some(previous) {
+    @gaps.push((at - previous) / (@arrivals.size - position))
+  }
+
+  @arrivals.push(at)
 }
+
+fn History.see_untimed_events(edit self, count: Size) { @arrivals.grow_by(count, none) }
 
 fn History.estimates(self) -> Estimates {
   (gaps, costs) = (@gaps.last_items(15).sorted(), @costs.last_items(15).sorted())
@@ -117,7 +124,8 @@ test "each event is learned from once, when it's reported or else when it's foun
     match rng.below(6) {
       0 | 1 => if must_report or rng.below(3) == 0 {
         _ = governor.arrived(id, now, count)
-        history.see_events(now, count)
+        history.see_event(now)
+        history.see_untimed_events(count - 1)
         reported += count
       } else {
         unreported += count
@@ -129,7 +137,11 @@ test "each event is learned from once, when it's reported or else when it's foun
       }
       else => {
         must_report = governor.polled(id, now, reported + unreported) is :last_check | :sleep
-        if unreported > 0 { history.see_events(now, unreported) }
+        if unreported > 0 {
+          history.see_untimed_events(unreported - 1)
+          history.see_event(now)
+        }
+
         (reported, unreported) = (0, 0)
       }
     }
