@@ -62,6 +62,17 @@ test "an arrival that's reported out of order counts as a gap of zero" {
   expect governor.estimates(id).typical_gap == 0
 }
 
+test "steady traffic keeps its mode when one of two senders reports late" {
+  var (governor, id) = new_source()
+  for _ in 0..15 { governor.woke(id, 5000) }
+  for round in 1..20 {
+    for at in [round * 40_000, round * 40_000 - 20_000] {
+      _ = governor.arrived(id, at)
+      if round >= 15 { expect governor.tuning(id).mode() == :gathered }
+    }
+  }
+}
+
 test "a new source is woken at once until 8 gaps and 8 wake-ups have been measured" {
   var (governor, id) = new_source()
   (gaps, wake_ups) = (each(7, 8), each(7, 8))
