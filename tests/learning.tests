@@ -101,6 +101,22 @@ test "evenly spaced events are learned exactly, however they're grouped" (seed: 
   }
 }
 
+// A late event can be counted in another gap than its own, but only among those of one round.
+test "senders that take turns are learned from, however late each of them reports" (seed: u64) {
+  var (governor, id) = new_source()
+  var rng = random.new(seed)
+  (senders, gap) = (each(2, 3, 4), rng.between(1, millisecond))
+  lags = List.filled_by(senders, _ => rng.below(20 * gap))
+  events = List.filled_by(200, n => n).sorted_by(n => n * gap + lags[n % senders])
+
+  // The last reports are left out, since by then the quicker senders have stopped.
+  for position, event in events[..150] {
+    _ = governor.arrived(id, event * gap)
+    learned = governor.estimates(id).typical_gap
+    if position >= 100 { expect gap / (senders - 1) <= learned <= gap * (senders - 1) }
+  }
+}
+
 // A plain version of the learning, which keeps every measurement.
 type History {
   gaps: List<Int> = List.filled(15, 1 << 55),
