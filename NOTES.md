@@ -22,7 +22,7 @@
 - A source's typical gap and wake-up cost are the medians of the last 15 of each, so its mode follows a change after 8.
 - A new source is woken at once, and never spins, until 8 gaps and 8 wake-ups have been measured.
 - A report gives the time of its oldest event, and a poll that of the newest unreported one that it found. The events between two such times count as one gap, as if they had been evenly spread.
-- An arrival that's reported with an earlier time than the one before it counts as a gap of zero.
+- Events that are reported with an earlier time than the latest so far share the next gap. At the eighth such report in a row, that latest time is taken to be wrong, and gaps are measured from this one.
 - A worker spins for five typical gaps, or for one wake-up's cost if that's longer.
 - A polled source that falls asleep in a lull is woken at once. It's only gathered after the allowance has refused it.
 - A batch is held for at most twice the time that it should take to fill, and keeps the size and hold that it began with.

@@ -56,10 +56,32 @@ test "an event that's reported between an empty poll and its report is counted o
   expect governor.estimates(id).typical_gap == 1000
 }
 
-test "an arrival that's reported out of order counts as a gap of zero" {
+test "events that are reported out of order share the next gap" {
   var (governor, id) = new_source()
-  for n in reverse 0..=8 { _ = governor.arrived(id, n * 1000) }
+  (late_reports, count) = (each(1, 7), each(1, 3))
+  for n in 1..=9 {
+    _ = governor.arrived(id, n * 88_000)
+    for _ in 0..late_reports { _ = governor.arrived(id, n * 88_000 - 1, count) }
+  }
+
+  expect governor.estimates(id).typical_gap == 88_000 / (1 + late_reports * count)
+}
+
+test "events that share a reading of the clock aren't out of order" {
+  var (governor, id) = new_source()
+  for _ in 0..=8 { _ = governor.arrived(id, 1000) }
   expect governor.estimates(id).typical_gap == 0
+}
+
+test "gaps are measured again from the eighth report in a row that's out of order" {
+  var (governor, id) = new_source()
+  _ = governor.arrived(id, millisecond)
+  for n in 1..=16 {
+    expect governor.estimates(id).typical_gap == 1 << 55
+    _ = governor.arrived(id, n * 1000)
+  }
+
+  expect governor.estimates(id).typical_gap == 1000
 }
 
 test "steady traffic keeps its mode when one of two senders reports late" {
