@@ -166,27 +166,23 @@ pub fn an_idle_worker_stops_spinning(
   claim result
 
   watched = governor.add_source(limits)
-  var slowest: Span = 0, latest_poll: Instant = 0, idle_since: Instant? = none, is_checking = false
+  var slowest: Span = 0, idle_since: Instant? = none, is_checking = false
   for call in calls {
-    invariant governor.has(watched) and (idle_since else 0) <= latest_poll
+    invariant governor.has(watched)
     invariant every cost in governor.sources[watched.index].traffic.wake_costs.samples() {
       cost <= slowest
     }
 
-    invariant governor.sources[watched.index].granted_until
-      <= (idle_since else latest_poll) + 5 * slowest
     invariant is_checking == (governor.sources[watched.index].phase is :checking)
     invariant if governor.sources[watched.index].phase is :spinning(since) {
-      idle_since is some(time) and since <= time
+      idle_since == since and governor.sources[watched.index].granted_until <= since + 5 * slowest
     } else {
       idle_since is none
     }
 
     match call {
       :polled(id, now, found) if id == watched => {
-        // This is `now`, unless the worker's clock ran backward.
-        latest_poll = max(latest_poll, now)
-        since: Instant = idle_since else latest_poll
+        since: Instant = min(idle_since else now, now)
         stop_by = since + 5 * slowest
         action = governor.polled(id, now, found)
         if action is :spin(deadline) and deadline > stop_by { return false }

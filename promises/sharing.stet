@@ -1,7 +1,24 @@
 // The `:spin` answers stay within the allowance, and respect each source's share of it.
 part of proved
 
+// The stretch of the clock that a worker was last told to spin through.
+type Stretch { from: Int = 0, until: Int = 0 }
+
+// Where a spin that starts at `now` leaves this stretch, and so begins to be new time.
+fn Stretch.new_time_from(self, now: Instant) -> Int {
+  if @from <= now < @until { @until } else { now }
+}
+
+// Notes a `:spin` answer, and returns where its new time begins.
+fn Stretch.note_spin(edit self, now: Instant, until: Int) -> Int {
+  from = @new_time_from(now)
+  if from == now { @from = now }
+  @until = until
+  from
+}
+
 // The time that the `:spin` answers add up to, within any one period, is at most the allowance.
+// Each counts from its poll to its deadline, apart from what its worker had just been given.
 pub fn spinning_stays_within_allowance(
   allowance: Span,
   period: Period,
@@ -13,11 +30,11 @@ pub fn spinning_stays_within_allowance(
   claim result
 
   period_end = period_start + period
-  var governor = Governor.new(allowance, period), deadlines = List<Int>(), granted = 0
+  var governor = Governor.new(allowance, period), spins = List<Stretch>(), granted = 0
   for call in calls {
     invariant governor.allowance.per_period == allowance and governor.allowance.period == period
-    invariant deadlines.size == governor.sources.size
-    invariant every index, source in governor.sources { source.granted_until == deadlines[index] }
+    invariant spins.size == governor.sources.size
+    invariant every index, source in governor.sources { source.granted_until == spins[index].until }
     invariant 0 <= granted <= allowance
     invariant if governor.allowance.period_end < period_end { granted == 0 }
     invariant if governor.allowance.period_end == period_end {
@@ -26,13 +43,12 @@ pub fn spinning_stays_within_allowance(
 
     :polled(id, now, found) = call else {
       make_call(edit governor, call)
-      if call is :add_source(_) { deadlines.push(0) }
+      if call is :add_source(_) { spins.push(Stretch {}) }
       continue
     }
 
     if governor.has(id) and governor.polled(id, now, found) is :spin(until) {
-      // Time up to the worker's previous deadline has been counted already.
-      from = max(now, replace(edit deadlines[id.index], until))
+      from = spins[id.index].note_spin(now, until)
       granted += max(min(until, period_end) - max(from, period_start), 0)
     }
   }
