@@ -30,4 +30,5 @@
 - Every source has an equal share of each period, even if it's idle. Unused shares are released to the others steadily through the period, and nothing carries over.
 - A source that's added after a period's first grant can only borrow until the next period. Sources can't be removed.
 - A poll that's timed in a period before the latest one that anyone asked in gets no new spinning time.
+- If a worker's clock goes back to before its grant began, it has to ask again, and its spin counts from the earlier time.
 - Clock readings run from 0 to 2^62 ns, and lengths of time to 2^55 ns, which is over a year. A number outside its range is the caller's mistake, and panics.

@@ -67,7 +67,7 @@ In [promises/threads.stet](promises/threads.stet):
 - **No event is stranded.** However the senders, the timer and the worker interleave, and however late or out of order they obey their answers, the worker never sleeps beside a queued event unless a report or a wake-up is on its way, or the timer is set, or about to be, for no later than the last deadline given. That's for callers that follow the tables above, with a wake-up that's remembered and a timer that's never canceled or postponed.
 
 In [promises/sharing.stet](promises/sharing.stet):
-- **The spinning time granted in a period never exceeds the allowance.** A `:spin` counts from its poll, or from the worker's previous deadline if that's later, so this relies on a worker's clock not running backward.
+- **The spinning time granted in a period never exceeds the allowance.** A `:spin` counts from its poll to its deadline, apart from time that its worker had just been given. That holds even if a clock runs backward.
 - **A source that takes more than its equal share leaves time for the others:** the total of their unused shares, in proportion to how much of the period remains. That time is held for them together, so one of them may find that another has had it.
 - **A source that wants to spin gets its equal share,** unless the period or the whole allowance has run out.
 

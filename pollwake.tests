@@ -205,7 +205,7 @@ test "a spin ends on time, even if short periods keep renewing the allowance" {
   expect governor.polled(id, start + 10_000, found: 0) == :last_check
 }
 
-test "a worker whose clock goes back to an earlier period doesn't spin until it has caught up" {
+test "a worker whose clock goes back to an earlier period stops spinning" {
   var (governor, id) = trained_source(2000)
   expect governor.polled(id, start, found: 0) == :spin(start + 10_000)
   expect governor.polled(id, start - each(1, 500_000, start), found: 0) == :last_check

@@ -3,6 +3,7 @@
 part promises/sharing, promises/threads
 
 import ./core/allowance { unused_shares_add_up }
+import ./core/source { Source }
 import ./pollwake {
   Count, Governor, Instant, Limits, Period, SourceId, Span, WakerAction, WorkerAction,
 }
@@ -173,6 +174,8 @@ pub fn an_idle_worker_stops_spinning(
       cost <= slowest
     }
 
+    invariant governor.sources[watched.index].granted_until
+      <= governor.sources[watched.index].granted_from + 5 * slowest
     invariant is_checking == (governor.sources[watched.index].phase is :checking)
     invariant if governor.sources[watched.index].phase is :spinning(since) {
       idle_since == since and governor.sources[watched.index].granted_until <= since + 5 * slowest
@@ -225,7 +228,7 @@ pub fn polling_resumes_after_a_lull(
 
     match call {
       :polled(id, now, found) if id == watched => {
-        since = spinning_since else now
+        since: Instant = min(spinning_since else now, now)
         action = governor.polled(id, now, found)
         if action is :last_check { spun_in_full = now - since >= governor.tuning(id).spin }
         spinning_since = if action is :spin(_) { since } else { none }

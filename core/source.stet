@@ -45,7 +45,8 @@ pub type Source {
   // A source starts asleep. If its worker is really awake, that costs at most one needless wake-up,
   // where the opposite mistake would strand an event.
   pub readonly phase: Phase = :asleep,
-  // The end of the latest grant. It outlasts the events that are found, so one grant serves many.
+  // The latest grant. It outlasts the events that are found, so one grant serves many.
+  pub readonly granted_from: Instant = 0,
   pub readonly granted_until: Int = 0,
   // Whether the worker last stopped polling because the allowance had nothing for it.
   pub readonly was_refused: Bool = false,
@@ -113,8 +114,9 @@ pub fn Source.found_nothing(
     return :sleep
   }
 
-  idle_since: Instant = if @phase is :spinning(since) { since } else { now }
-  if now >= @granted_until {
+  // A clock that goes back starts a new spin, or the worker would spin all the way to the old one.
+  idle_since: Instant = if @phase is :spinning(since) { min(since, now) } else { now }
+  if not @granted_from <= now < @granted_until {
     wanted = idle_since + @tuning().spin - now
     granted = if wanted > 0 { allowance.grant(account, now, wanted) } else { 0 }
     if granted == 0 {
@@ -123,7 +125,7 @@ pub fn Source.found_nothing(
       return :last_check
     }
 
-    @granted_until = now + granted
+    (@granted_from, @granted_until) = (now, now + granted)
   }
 
   @phase = :spinning(idle_since)

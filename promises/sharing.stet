@@ -17,6 +17,10 @@ fn Stretch.note_spin(edit self, now: Instant, until: Int) -> Int {
   from
 }
 
+spec fn Stretch.is_granted_to(self, source: Source) -> Bool {
+  @from == source.granted_from and @until == source.granted_until
+}
+
 // The time that the `:spin` answers add up to, within any one period, is at most the allowance.
 // Each counts from its poll to its deadline, apart from what its worker had just been given.
 pub fn spinning_stays_within_allowance(
@@ -34,7 +38,7 @@ pub fn spinning_stays_within_allowance(
   for call in calls {
     invariant governor.allowance.per_period == allowance and governor.allowance.period == period
     invariant spins.size == governor.sources.size
-    invariant every index, source in governor.sources { source.granted_until == spins[index].until }
+    invariant every index, source in governor.sources { spins[index].is_granted_to(source) }
     invariant 0 <= granted <= allowance
     invariant if governor.allowance.period_end < period_end { granted == 0 }
     invariant if governor.allowance.period_end == period_end {
@@ -63,7 +67,7 @@ type Ledger {
   period_end: Int = 0,
   left: Int = 0,
   // These have an item for each source.
-  deadlines: List<Int> = [],
+  spins: List<Stretch> = [],
   unused_shares: List<Int> = [],
 }
 
@@ -75,7 +79,7 @@ fn Ledger.pass_on(edit self, edit governor: Governor, call: Call) {
 
   make_call(edit governor, call)
   if call is :add_source(_) {
-    @deadlines.push(0)
+    @spins.push(Stretch {})
     @unused_shares.push(0)
   }
 }
@@ -94,12 +98,12 @@ fn Ledger.poll(
 
   action = governor.polled(id, now, found)
   :spin(until) = action else return action
-  granted = until - max(now, replace(edit @deadlines[id.index], until))
+  granted = until - @spins[id.index].note_spin(now, until)
   if granted == 0 { return action }
   if now >= @period_end {
     @period_end = (now / @period + 1) * @period
     @left = @allowance
-    @unused_shares = List.filled(@deadlines.size, @allowance / @deadlines.size)
+    @unused_shares = List.filled(@spins.size, @allowance / @spins.size)
   }
 
   @unused_shares[id.index] = max(@unused_shares[id.index] - granted, 0)
@@ -113,15 +117,15 @@ spec fn Ledger.agrees_with(self, governor: Governor) -> Bool {
     and @period == governor.allowance.period
     and @period_end == governor.allowance.period_end
     and @left == governor.allowance.left
-    and @deadlines.size == governor.sources.size
+    and @spins.size == governor.sources.size
     and @unused_shares.size == governor.sources.size
-    and (every index, source in governor.sources { source.granted_until == @deadlines[index] })
+    and (every index, source in governor.sources { @spins[index].is_granted_to(source) })
     and every index, unused in @unused_shares { governor.allowance.unused_share(index) == unused }
 }
 
 // What's left of a source's equal share, in the period of a poll at `now`.
 fn Ledger.share_at(self, id: SourceId, now: Instant) -> Int {
-  if now < @period_end { @unused_shares[id.index] } else { @allowance / @deadlines.size }
+  if now < @period_end { @unused_shares[id.index] } else { @allowance / @spins.size }
 }
 
 // A source that's granted more than its equal share of a period leaves the others their unused
@@ -147,7 +151,7 @@ pub fn borrowing_leaves_time_for_the_others(
     }
 
     if not governor.has(id) { continue }
-    share_ends = max(now, ledger.deadlines[id.index]) + ledger.share_at(id, now)
+    share_ends = ledger.spins[id.index].new_time_from(now) + ledger.share_at(id, now)
     if ledger.poll(edit governor, id, now, found) is :spin(until) and until > share_ends {
       proof unused_shares_add_up(governor.allowance, ledger.unused_shares)
       prove governor.allowance.left * governor.allowance.period
@@ -202,8 +206,8 @@ pub fn a_source_gets_its_share(
       continue
     }
 
-    since = spinning_since else now
-    is_asking = found == 0 and not is_checking and now >= ledger.deadlines[id.index]
+    since: Instant = min(spinning_since else now, now)
+    is_asking = found == 0 and not is_checking and ledger.spins[id.index].new_time_from(now) == now
     owed_until = min(since + governor.tuning(id).spin, now + ledger.owed_at(id, now))
     action = ledger.poll(edit governor, id, now, found)
     spins_until = if action is :spin(until) { until } else { now }
