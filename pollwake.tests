@@ -280,3 +280,15 @@ test "a source that was refused in one period is woken at once after a lull in t
   expect governor.polled(id, next + 10_000, found: 0) == :sleep
   expect governor.arrived(id, next + 11_000) == :wake
 }
+
+test "an event that's gathered just before the clock's last reading is still handed over" {
+  var (governor, id) = trained_source(20_000)
+  expect governor.arrived(id, (1 << 62) - 1) == :gather(1 << 62)
+  expect governor.timer_fired(id, 1 << 62) == :wake
+}
+
+test "a spin ends at the clock's last reading" {
+  var (governor, id) = trained_source(2000)
+  expect governor.polled(id, (1 << 62) - 1, found: 0) == :spin(1 << 62)
+  expect governor.polled(id, 1 << 62, found: 0) == :last_check
+}
