@@ -9,7 +9,7 @@ pub type WorkerAction =
   // Handle the events that were found, and poll again.
   | poll_again
   // Keep polling until an event is found or this deadline comes, and then report the last poll.
-  | spin(Int)
+  | spin(Instant)
   // Make sure that arrivals are being reported, and then poll again.
   | last_check
   // Sleep until woken.
@@ -21,7 +21,7 @@ pub type WakerAction =
   // Wake the worker now.
   | wake
   // Leave the worker asleep, and set the timer for this deadline, unless it's set for sooner.
-  | gather(Int)
+  | gather(Instant)
   // Leave the worker and its timer as they are.
   | nothing
 
@@ -37,7 +37,7 @@ pub type Phase =
   | gathering(Batch)
 
 // A batch keeps the tuning that it began with.
-pub data Batch { hold: Span, deadline: Int, missing: Int where it >= 1 }
+pub data Batch { hold: Span, deadline: Instant, missing: Int where it >= 1 }
 
 pub type Source {
   pub readonly limits: Limits,
@@ -47,7 +47,7 @@ pub type Source {
   pub readonly phase: Phase = :asleep,
   // The latest grant. It outlasts the events that are found, so one grant serves many.
   pub readonly granted_from: Instant = 0,
-  pub readonly granted_until: Int = 0,
+  pub readonly granted_until: Instant = 0,
   // Whether the worker last stopped polling because the allowance had nothing for it.
   pub readonly was_refused: Bool = false,
 }
