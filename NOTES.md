@@ -31,4 +31,4 @@
 - A source that's added after a period's first grant can only borrow until the next period. Sources can't be removed.
 - A poll that's timed in a period before the latest one that anyone asked in gets no new spinning time.
 - If a worker's clock goes back to before its grant began, it has to ask again, and its spin counts from the earlier time.
-- Clock readings run from 0 to 2^62 ns, and lengths of time to 2^55 ns, which is over a year. A number outside its range is the caller's mistake, and panics.
+- Clock readings run from 0 to 2^62 ns, and lengths of time to 2^55 ns, which is over a year. A number outside its range is the caller's mistake, and panics. No deadline is later than the clock's last reading.

@@ -4,6 +4,7 @@ part promises/sharing, promises/threads
 
 import ./core/allowance { unused_shares_add_up }
 import ./core/source { Source }
+import ./core/units { last_instant }
 import ./pollwake {
   Count, Governor, Instant, Limits, Period, SourceId, Span, WakerAction, WorkerAction,
 }

@@ -2,7 +2,7 @@
 import ./allowance { Allowance }
 import ./traffic { Traffic }
 import ./tuning { Limits, Tuning, tune }
-import ./units { Count, Instant, Span }
+import ./units { Count, Instant, Span, last_instant }
 
 // What a worker does after it has reported a poll.
 pub type WorkerAction =
@@ -70,7 +70,8 @@ pub fn Source.arrived(edit self, at: Instant, count: Count) -> WakerAction {
 
       // After a lull, a busy source goes straight back to polling.
       if spin > 0 and not @was_refused { return @wake() }
-      @add_to_batch(Batch { hold, deadline: at + hold, missing: batch }, at, count)
+      deadline = min(at + hold, last_instant)
+      @add_to_batch(Batch { hold, deadline, missing: batch }, at, count)
     }
     :gathering(batch) => @add_to_batch(batch, at, count)
   }
@@ -118,7 +119,8 @@ pub fn Source.found_nothing(
   idle_since: Instant = if @phase is :spinning(since) { min(since, now) } else { now }
   if not @granted_from <= now < @granted_until {
     wanted = idle_since + @tuning().spin - now
-    granted = if wanted > 0 { allowance.grant(account, now, wanted) } else { 0 }
+    asked = min(wanted, last_instant - now)
+    granted = if asked > 0 { allowance.grant(account, now, asked) } else { 0 }
     if granted == 0 {
       @was_refused = wanted > 0
       @phase = :checking

@@ -1,7 +1,10 @@
 // Times are counted in nanoseconds, since a busy source's gaps are finer than a Duration can hold.
 
-// A reading of the caller's monotonic clock. The range is that of `FineClock.nanos`.
-pub type Instant = Int where 0 <= it <= 1 << 62
+// The range is that of `FineClock.nanos`.
+pub const last_instant = 1 << 62
+
+// A reading of the caller's monotonic clock.
+pub type Instant = Int where 0 <= it <= last_instant
 
 // A little over a year, which leaves room to add a Span to an Instant or multiply it by 200.
 pub const longest_span = 1 << 55

@@ -30,7 +30,7 @@ fn now() -> Instant { Clock.monotonic_micros() * microsecond }
 
 // The sender also keeps the timer, since it's watching the clock anyway.
 fn send(source: SourceId, load: Load) {
-  var unsent = load.events, next_at = now(), timer: Int? = none
+  var unsent = load.events, next_at = now(), timer: Instant? = none
   while unsent > 0 or timer is not none {
     time = now()
     if timer is some(deadline) and time >= deadline {
@@ -47,7 +47,7 @@ fn send(source: SourceId, load: Load) {
 
 // A wake-up's cost is counted from when it was due, so that the governor learns to allow for a late
 // timer. The timer is only ever brought forward, which stays safe if several threads share it.
-fn obey(action: WakerAction, edit timer: Int?, due: Instant) {
+fn obey(action: WakerAction, edit timer: Instant?, due: Instant) {
   match action {
     :wake => Inbox.ring(due)
     :gather(deadline) => timer = min(timer else deadline, deadline)

@@ -53,6 +53,13 @@ pub fn spinning_stays_within_allowance(
 
     if governor.has(id) and governor.polled(id, now, found) is :spin(until) {
       from = spins[id.index].note_spin(now, until)
+
+      // Any new time lies in the latest period, and periods don't overlap.
+      spec latest_end = governor.allowance.period_end
+      prove from == until or (latest_end - period <= from and until <= latest_end)
+      prove latest_end == period_end
+        or latest_end <= period_start
+        or latest_end - period >= period_end
       granted += max(min(until, period_end) - max(from, period_start), 0)
     }
   }
@@ -211,7 +218,7 @@ pub fn a_source_gets_its_share(
     owed_until = min(since + governor.tuning(id).spin, now + ledger.owed_at(id, now))
     action = ledger.poll(edit governor, id, now, found)
     spins_until = if action is :spin(until) { until } else { now }
-    if is_asking and spins_until < owed_until { return false }
+    if is_asking and spins_until < min(owed_until, last_instant) { return false }
     spinning_since = if action is :spin(_) { since } else { none }
     is_checking = action is :last_check
   }
