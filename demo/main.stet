@@ -64,6 +64,7 @@ fn work(source: SourceId, bell: tasks.Notify, expected_events: Size) -> Totals {
     time = now()
     match Governed.polled(source, time, events.size) {
       :poll_again => {
+        spin_until = 0  // The next empty poll is reported at once, since a spin counts from it.
         totals.events += events.size
         totals.waited += events.sum(sent_at => time - sent_at)
       }
