@@ -59,6 +59,7 @@ Those in bold hold for every sequence of calls, including calls for other source
 In [proved.stet](proved.stet):
 - **No event is scheduled to wait past its delay limit.** An event that's reported for a sleeping worker either wakes it or gets a deadline, and a timer at that deadline wakes it. The deadline leaves time, within the limit, for the slowest of the last 15 wake-ups that were reported before its batch began. A slower wake-up than those can overrun the limit.
 - **A wake-up has been ordered once `max_batch` events are reported for a sleeping worker.** That doesn't limit the size of one report, or what arrives while the worker is waking or awake, so a queue needs room for those too.
+- **A worker is woken at most once each time it sleeps,** and only after an arrival has been reported.
 - **A worker is told to sleep exactly when its last check is empty,** with no arrival reported since it was told to make it.
 - **A worker whose traffic has stopped is told to make its last check.** From its first empty poll, it's never told to spin for longer than five times the slowest wake-up that its source has reported.
 - **Polling resumes after a lull.** If a worker spun for as long as `tuning` asked before it slept, and its mode is still polling, the next event wakes it at once.

@@ -130,6 +130,48 @@ pub fn a_full_batch_wakes_the_worker(
   true
 }
 
+// A wake-up is only ordered for a sleeping worker that has an event waiting, and only once, however
+// many more events and timers are reported before it sleeps again.
+pub fn a_worker_is_woken_once_per_sleep(
+  edit governor: Governor,
+  limits: Limits,
+  calls: [Call],
+) -> Bool {
+  claim result
+
+  watched = governor.add_source(limits)
+  var is_asleep = true, has_event = false
+  for call in calls {
+    invariant governor.has(watched)
+    invariant match governor.sources[watched.index].phase {
+      :asleep => is_asleep
+      :gathering(_) => is_asleep and has_event
+      else => true
+    }
+
+    var answer = WakerAction.nothing
+    match call {
+      :arrived(id, at, count) if id == watched => {
+        answer = governor.arrived(id, at, count)
+        has_event = true
+      }
+      :timer_fired(id, now) if id == watched => answer = governor.timer_fired(id, now)
+      :polled(id, now, found) if id == watched => {
+        is_asleep = governor.polled(id, now, found) is :sleep
+        has_event = false
+      }
+      else => make_call(edit governor, call)
+    }
+
+    if answer is :wake {
+      if not (is_asleep and has_event) { return false }
+      is_asleep = false
+    }
+  }
+
+  true
+}
+
 // A worker is told to sleep exactly when its last check was empty, and nothing has been reported
 // since it was told to make that check.
 pub fn sleep_follows_a_last_check(edit governor: Governor, limits: Limits, calls: [Call]) -> Bool {
