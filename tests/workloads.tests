@@ -24,7 +24,7 @@ type Worker {
 }
 
 fn Worker.obey(edit self, action: WakerAction, now: Int) {
-  @timer = if action is :gather(deadline) { deadline } else { none }
+  if action is :gather(deadline) { @timer = min(@timer else deadline, deadline) }
   if action is :wake {
     @activity = :waking(now + wake_cost)
     @totals.wake_ups += 1
@@ -33,6 +33,7 @@ fn Worker.obey(edit self, action: WakerAction, now: Int) {
 
 fn Worker.advance(edit self, edit governor: Governor, now: Int, has_arrival: Bool) {
   if @timer is some(deadline) and deadline <= now {
+    @timer = none
     @obey(governor.timer_fired(@id, deadline), deadline)
   }
 
