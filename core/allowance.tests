@@ -65,6 +65,18 @@ test "a source that's added during a period has a share from the next one" {
   expect allowance.grant(1, 1000, 1000) == 200
 }
 
+test "sources that are added during a period split its spare time almost evenly" {
+  var allowance = shared_among(1)
+  expect allowance.grant(0, 0, 1) == 1
+  for _ in 0..2 { allowance.add_source() }
+  var totals = [0, 0]
+  for now in 0..1000 {
+    for newcomer in 0..2 { totals[newcomer] += allowance.grant(1 + newcomer, now, 1) }
+  }
+
+  expect totals == [205, 193]
+}
+
 test "busy sources split what idle ones leave almost evenly" {
   var allowance = shared_among(8)
   expect allowance.compete(2) == [203, 196]
