@@ -44,14 +44,14 @@ fn main() {
 | `:gather(deadline)` | Set the source's timer for the deadline, unless it's set for sooner. When it fires, mark it as unset and then call `timer_fired(source, now)`, which has these same answers |
 | `:nothing` | Do nothing, and leave any timer set |
 
-- After a wake-up, call `woke(source, cost)` with the time from ordering it until the worker ran. If a timer ordered it, count from the deadline, so that later deadlines allow for a late timer.
+- After a wake-up, call `woke(source, cost)` with the time from ordering it until the worker ran. If a timer ordered it, count from the deadline, so that later deadlines allow for a late timer. Report it before the worker sleeps again, or it may be too late for the next batch.
 - Wake with something that's remembered, such as a semaphore or an eventfd, since `:wake` can come just before the worker begins to sleep.
 - You may stop reporting arrivals, as by masking an interrupt, from a `:poll_again` or a `:spin` until the next `:last_check`.
 - Threads share a Governor through a lock, as the demo does. Their reports may come out of order, and they may obey the answers later, outside the lock. So never cancel or postpone a timer: another thread may have set it for a newer answer than yours.
 - `Limits` also has `max_batch`, for a queue that can fill up, and `waking_percent`, which changes the tenth above.
 - `estimates(source)`, `tuning(source)` and `allowance_left(now)` show what's been learned and spent.
 
-A report takes constant time: we measured about 7 ns with a thousand sources, and 25 ns with a million.
+A report does a constant amount of work. We measured 7 to 20 ns with a thousand sources, and 25 to 240 ns with a million, where it's slowest if they're visited in a scattered order.
 
 ## What's proved
 Those in bold hold for every sequence of calls, including calls for other sources. Each is proved of a Governor's answers, by a function that plays the caller.
@@ -70,14 +70,15 @@ In [promises/threads.stet](promises/threads.stet):
 In [promises/sharing.stet](promises/sharing.stet):
 - **The spinning time granted in a period never exceeds the allowance.** A `:spin` counts from its poll to its deadline, apart from time that its worker had just been given. That holds even if a clock runs backward.
 - **A source that takes more than its equal share leaves time for the others:** the total of their unused shares, in proportion to how much of the period remains. That time is held for them together, so one of them may find that another has had it.
-- **A source that wants to spin gets its equal share,** unless the period or the whole allowance has run out.
+- **A source that wants to spin gets its equal share,** unless the period or the whole allowance has run out. A source that's added after a period's first grant has no share until the next, and a poll that's timed in an earlier period than the latest grant gets no new time.
 
 In [core/window.stet](core/window.stet) and [pollwake.stet](pollwake.stet):
 - The median and the longest that are kept of the last 15 measurements are those that sorting them would give.
 - Reports don't allocate memory.
+- Every deadline is within the clock's range, so it can be passed back as a time.
 
 ## What's only tested or checked
-- Turning arrivals and polls into gaps is tested by examples, and against a plain version.
+- Turning arrivals and polls into gaps is tested by examples, against a plain version, and on evenly spaced events that are reported in groups or out of order.
 - The choice of mode, spin, batch and hold, within the limits above, is tested by examples and on simulated traffic. So is how evenly busy sources split spare time. Each workload runs with every arrival reported, and again with none reported while the worker polls.
 - `allowance_left` is tested by examples.
 - The demo is tested under simulated interleavings, and so is a caller with two senders and a timer of its own.

@@ -96,7 +96,7 @@ pub fn Governor.polled(edit self, id: SourceId, now: Instant, found: Size) -> Wo
 }
 
 // Reports how long a wake-up took, from when it was ordered until the worker ran. This is only a
-// measurement, so either side can report it, at any time.
+// measurement, so either side can report it, at any time. It only counts from the next batch.
 pub fn Governor.woke(edit self, id: SourceId, cost: Span) {
   require @has(id)
 
