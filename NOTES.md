@@ -1,11 +1,16 @@
 # Notes
 
 ## Open questions
-- **Is spinning time held for each source, or for the others together?** We say together. A source that goes past its share must leave it, and it then goes to whoever first asks within their own. With three sources, one can take two thirds at half time, the next its third, and the last gets nothing until the next period. Holding time for each would mean refusing a source within its share while some allowance is left.
+- **Should a source whose spins keep finding nothing be gathered instead?** We say no: the median gap alone chooses polling, and a polled source is woken at once after a lull. That suits long bursts, and is costly for short, frequent ones. With three events reported singly every 15 us and wake-ups of 5 us, waking takes 32% of the time and fruitless spinning 31%, where gathering would take 4%. Learning whether spins pay would save that, and hold the start of such a burst.
+- **Should a source that has long been idle keep its share?** We say yes. So among many idle sources, a burst early in a period gets little spinning: one that spins for 1,828 us in 20 periods when it's alone gets 53 us beside 1,000 idle ones, and is gathered instead. Sharing only among recent askers would mend that, and a source that had been idle could then count on nothing in its first period.
+- **Is spinning time held for each source, or for the others together?** We say together. A source that goes past its share must leave it, and it then goes to whoever first asks within their own. With three sources, one can take two thirds at half time, the next its third, and the last gets nothing. That repeats for as long as they ask at the same points of each period. Holding time for each would mean refusing a source within its share while some allowance is left.
 - **Does spinning time that was granted, but not needed, go back to the allowance?** We say no, since the spec limits what's *granted*. A grant is a stretch of the clock, and is charged in full even if the worker spends part of it handling events. So real spinning can be well under the allowance.
-- **Is a period fixed or sliding?** We say fixed: one starts at each multiple of its length on the caller's clock.
-- **When does an event's wait end?** We say when its worker is running. So a wake-up is scheduled early enough for the slowest of the last 15 to finish within the delay limit. A cost that's reported while a batch is being gathered only counts from the next batch, since `woke` has no answer that could move the timer. Time in the queue of a worker that's awake isn't scheduled by the package, and isn't counted.
+- **Should a refusal lapse with its period?** We say no. The first event after a refused worker falls asleep is gathered, within its limit, even an hour later. The alternative is to wake it at once, for up to one more wake-up in each period.
+- **Is a period fixed or sliding?** We say fixed: one starts at each multiple of its length on the caller's clock. So a stretch of that length across a boundary can hold up to twice the allowance.
+- **Should the allowance recover from a time that's far ahead?** We say no, since reopening an earlier period could grant its allowance twice. After one worker asks with such a time, every source is gathered or woken at once until the clock reaches that period.
+- **When does an event's wait end?** We say when its worker is running. So a wake-up is scheduled early enough for the slowest of the last 15 to finish within the delay limit. A cost that's reported while a batch is being gathered only counts from the next batch, since `woke` has no answer that could move the timer. Giving it one would close that gap, and change every caller. Time in the queue of a worker that's awake isn't scheduled by the package, and isn't counted.
 - **What is a wake-up's cost?** We take one length of time, from ordering the wake-up until the worker runs, as both its effort and its delay.
+- **Should a Governor refuse another Governor's source?** We only check that its number is in range, so a mixed-up id acts on the wrong source. To tell them apart, the caller would have to give each Governor an identity.
 
 ## Rules that must always hold
 1. No event is scheduled to wait past its source's delay limit.
@@ -17,6 +22,7 @@
 7. A wake-up has been ordered once `max_batch` events are reported for a sleeping worker.
 8. A worker whose traffic has stopped is told to make its last check, and then to sleep.
 9. Rules 2 and 3 hold even if threads obey their answers out of order, provided that no timer is canceled or postponed.
+10. A worker is woken at most once each time it sleeps, and only after an arrival has been reported.
 
 ## Other rules
 - A source's typical gap and wake-up cost are the medians of the last 15 of each, so its mode follows a change after 8.
