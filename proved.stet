@@ -142,7 +142,6 @@ pub fn a_worker_is_woken_once_per_sleep(
   watched = governor.add_source(limits)
   var is_asleep = true, has_event = false
   for call in calls {
-    invariant governor.has(watched)
     invariant match governor.sources[watched.index].phase {
       :asleep => is_asleep
       :gathering(_) => is_asleep and has_event
@@ -212,7 +211,6 @@ pub fn an_idle_worker_stops_spinning(
   watched = governor.add_source(limits)
   var slowest: Span = 0, idle_since: Instant? = none, is_checking = false
   for call in calls {
-    invariant governor.has(watched)
     invariant every cost in governor.sources[watched.index].traffic.wake_costs.samples() {
       cost <= slowest
     }

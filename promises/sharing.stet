@@ -36,9 +36,10 @@ pub fn spinning_stays_within_allowance(
   period_end = period_start + period
   var governor = Governor.new(allowance, period), spins = List<Stretch>(), granted = 0
   for call in calls {
-    invariant governor.allowance.per_period == allowance and governor.allowance.period == period
     invariant spins.size == governor.sources.size
     invariant every index, source in governor.sources { spins[index].is_granted_to(source) }
+
+    // The total is zero before the period, is what's been charged during it, and then stays put.
     invariant 0 <= granted <= allowance
     invariant if governor.allowance.period_end < period_end { granted == 0 }
     invariant if governor.allowance.period_end == period_end {
@@ -150,7 +151,6 @@ pub fn borrowing_leaves_time_for_the_others(
   spec var is_fair = true
   for call in calls {
     invariant ledger.agrees_with(governor) and ledger.period == period
-    invariant is_fair
 
     :polled(id, now, found) = call else {
       ledger.pass_on(edit governor, call)
@@ -164,7 +164,6 @@ pub fn borrowing_leaves_time_for_the_others(
       prove governor.allowance.left * governor.allowance.period
         >= governor.allowance.unused_shares * (governor.allowance.period_end - now)
       spec held = ledger.unused_shares.sum() * (ledger.period_end - now)
-      prove ledger.left * period >= held
       spec is_fair = is_fair and ledger.left * period >= held
     }
   }
