@@ -1,4 +1,4 @@
-// Runs simulated workers on random traffic, to see that the tuning saves what it's meant to.
+// Runs simulated workers on made-up traffic, to see that the tuning saves what it's meant to.
 import pollwake { Governor, Limits, SourceId, WakerAction, microsecond, millisecond }
 import random
 
@@ -10,12 +10,19 @@ const run_time = 20 * millisecond
 
 type Activity = asleep | waking(Int) | polling | spinning(Int)
 
-data Totals { events: Int = 0, wake_ups: Int = 0, spin_time: Int = 0, longest_wait: Int = 0 }
+data Totals {
+  events: Int = 0,
+  wake_ups: Int = 0,
+  gathers: Int = 0,
+  spin_time: Int = 0,
+  longest_wait: Int = 0,
+}
 
 type Worker {
   id: SourceId,
   // Whether it stops reporting arrivals whenever it may, as if it masked an interrupt.
   masks_arrivals: Bool,
+  poll_time: Int = tick,  // It has to be advanced this often.
   is_masked: Bool = false,
   activity: Activity = :asleep,
   timer: Int? = none,
@@ -24,7 +31,11 @@ type Worker {
 }
 
 fn Worker.obey(edit self, action: WakerAction, now: Int) {
-  if action is :gather(deadline) { @timer = min(@timer else deadline, deadline) }
+  if action is :gather(deadline) {
+    @timer = min(@timer else deadline, deadline)
+    @totals.gathers += 1
+  }
+
   if action is :wake {
     @activity = :waking(now + wake_cost)
     @totals.wake_ups += 1
@@ -50,14 +61,14 @@ fn Worker.advance(edit self, edit governor: Governor, now: Int, has_arrival: Boo
     }
     :polling => @poll(edit governor, now)
     :spinning(deadline) => {
-      @totals.spin_time += min(now, deadline) - (now - tick)
+      @totals.spin_time += min(now, deadline) - (now - @poll_time)
       if deadline <= now or not @arrival_times.is_empty() { @poll(edit governor, now) }
     }
   }
 
   // Events that are still queued count too, so a stranded one would show.
   if @arrival_times.first() is some(oldest) {
-    @totals.longest_wait = max(@totals.longest_wait, now + tick - oldest)
+    @totals.longest_wait = max(@totals.longest_wait, now + @poll_time - oldest)
   }
 }
 
@@ -151,4 +162,33 @@ test "two busy sources among idle ones use most of the allowance, and neither is
   allowed = run_time / 2
   expect allowed / 2 <= totals.sum(total => total.spin_time) <= allowed
   expect totals[..2].all(total => total.spin_time >= allowed / 3)
+}
+
+// A burst begins in each `interval`, and its events are `gap` apart.
+data Bursts { events: Int, gap: Int, interval: Int }
+
+// Runs a new source with an ample allowance. The bursts' times must be multiples of `poll_time`.
+fn Bursts.run(self, duration: Int, poll_time: Int = 100) -> Totals {
+  var governor = Governor.new(spin_allowance: 10 * millisecond, period: 10 * millisecond)
+  id = governor.add_source(Limits { delay_limit: 200 * microsecond })
+  var worker = Worker { id, masks_arrivals: each(false, true), poll_time }
+  for poll in 0..duration / poll_time {
+    now = poll * poll_time
+    offset = now % @interval
+    worker.advance(edit governor, now, has_arrival: offset < @events * @gap and offset % @gap == 0)
+  }
+
+  worker.totals
+}
+
+test "short, frequent bursts take little waking or spinning" {
+  totals = Bursts { events: 3, gap: 100, interval: 15 * microsecond }.run(100 * millisecond)
+  expect totals.wake_ups * wake_cost < 6 * millisecond
+  expect totals.spin_time < 6 * millisecond
+  expect totals.longest_wait <= 200 * microsecond
+}
+
+test "bursts that are far apart are never gathered, whether they're short or long" {
+  (events, gap) = each((3, 100), (100, microsecond))
+  expect Bursts { events, gap, interval: millisecond }.run(100 * millisecond).gathers == 0
 }
