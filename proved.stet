@@ -6,7 +6,7 @@ import ./core/allowance { unused_shares_add_up }
 import ./core/source { Source }
 import ./core/units { last_instant }
 import ./pollwake {
-  Count, Governor, Instant, Limits, Period, SourceId, Span, WakerAction, WorkerAction,
+  Count, Governor, Instant, Limits, Period, SourceId, Span, Tuning, WakerAction, WorkerAction,
 }
 
 pub type Call =
@@ -248,8 +248,12 @@ pub fn an_idle_worker_stops_spinning(
   true
 }
 
-// If a worker had spun for as long as its traffic called for when it was told to stop, and its
-// source is still polled, then the next event wakes it at once. An earlier refusal doesn't matter.
+type Outcome = paid | failed
+
+// The first event for a polled source's sleeping worker wakes it at once, with two exceptions: the
+// worker was last told to stop before it had spun for as long as its traffic called for, or 8 of
+// its last 15 spins failed and the event comes too soon. Then the event is gathered, if there's
+// room.
 pub fn polling_resumes_after_a_lull(
   edit governor: Governor,
   limits: Limits,
@@ -259,7 +263,9 @@ pub fn polling_resumes_after_a_lull(
 
   watched = governor.add_source(limits)
   var spinning_since: Instant? = none, spun_in_full = true, is_in_lull = true
+  var recent_spins: List<Outcome> = List.filled(15, Outcome.paid), woken_at: Instant? = none
   for call in calls {
+    invariant governor.sources[watched.index].limits == limits
     invariant governor.sources[watched.index].was_refused != spun_in_full
     invariant is_in_lull == (governor.sources[watched.index].phase is :asleep)
     invariant match governor.sources[watched.index].phase {
@@ -272,19 +278,43 @@ pub fn polling_resumes_after_a_lull(
         since: Instant = min(spinning_since else now, now)
         action = governor.polled(id, now, found)
         if action is :last_check { spun_in_full = now - since >= governor.tuning(id).spin }
+        if spinning_since is not none {
+          if found > 0 { recent_spins = recent_spins[1..] + [:paid] }
+          if action is :last_check and spun_in_full { recent_spins = recent_spins[1..] + [:failed] }
+        }
+
         spinning_since = if action is :spin(_) { since } else { none }
         is_in_lull = action is :sleep
       }
       :arrived(id, at, count) if id == watched => {
         action = governor.arrived(id, at, count)
-        is_polled = governor.tuning(id).mode() is :polling
-        if is_in_lull and spun_in_full and is_polled and action != :wake { return false }
+        tuning = governor.tuning(id)
+        spacing = governor.estimates(id).typical_wake_cost * 100 / limits.waking_percent
+        is_too_soon = woken_at is some(last) and at < last + spacing
+        is_in_vain = is_too_soon and recent_spins.count(outcome => outcome is :failed) >= 8
+        expected: WakerAction = if spun_in_full and not is_in_vain {
+          :wake
+        } else {
+          gather_if_room(tuning, at, count)
+        }
+
+        if is_in_lull and tuning.mode() is :polling and action != expected { return false }
 
         is_in_lull = false
+        if action is :wake { woken_at = at }
+      }
+      :timer_fired(id, now) if id == watched => {
+        if governor.timer_fired(id, now) is :wake { woken_at = now }
       }
       else => make_call(edit governor, call)
     }
   }
 
   true
+}
+
+// There's no room to gather events that fill a batch by themselves, or can't be held for any time.
+fn gather_if_room(tuning: Tuning, at: Instant, count: Count) -> WakerAction {
+  deadline = min(at + tuning.hold, last_instant)
+  if count < tuning.batch and at < deadline { :gather(deadline) } else { :wake }
 }

@@ -164,11 +164,13 @@ test "two busy sources among idle ones use most of the allowance, and neither is
   expect totals[..2].all(total => total.spin_time >= allowed / 3)
 }
 
+const fine_tick = 100
+
 // A burst begins in each `interval`, and its events are `gap` apart.
 data Bursts { events: Int, gap: Int, interval: Int }
 
 // Runs a new source with an ample allowance. The bursts' times must be multiples of `poll_time`.
-fn Bursts.run(self, duration: Int, poll_time: Int = 100) -> Totals {
+fn Bursts.run(self, duration: Int, poll_time: Int = fine_tick) -> Totals {
   var governor = Governor.new(spin_allowance: 10 * millisecond, period: 10 * millisecond)
   id = governor.add_source(Limits { delay_limit: 200 * microsecond })
   var worker = Worker { id, masks_arrivals: each(false, true), poll_time }
@@ -185,6 +187,31 @@ test "short, frequent bursts take little waking or spinning" {
   totals = Bursts { events: 3, gap: 100, interval: 15 * microsecond }.run(100 * millisecond)
   expect totals.wake_ups * wake_cost < 6 * millisecond
   expect totals.spin_time < 6 * millisecond
+  expect totals.longest_wait <= 200 * microsecond
+}
+
+// Each burst is polled, comes too soon after the one before, and is too quick for more than one
+// spin to pay. Pairs are left out, since the gap between two of them becomes the typical one.
+test "waking keeps to its tenth of the time for quick bursts, however frequent" (seed: u64) {
+  var rng = random.new(seed)
+  bursts = Bursts {
+    events: rng.between(3, 10),
+    gap: fine_tick,
+    interval: fine_tick * rng.between(20, 499),
+  }
+
+  totals = bursts.run(run_time)
+  expect totals.wake_ups * wake_cost <= run_time / 10
+
+  // Unless a pause outlasts a spin and its last check, the worker just goes on polling.
+  pause = bursts.interval - bursts.events * bursts.gap
+  if pause > wake_cost + fine_tick { expect totals.spin_time <= run_time / 10 }
+}
+
+test "no event waits past its limit, whatever the shape of the bursts" (seed: u64) {
+  var rng = random.new(seed)
+  (gap, interval) = (tick * rng.between(1, 8), tick * rng.between(1, 200))
+  totals = Bursts { events: rng.between(1, 20), gap, interval }.run(run_time, poll_time: tick)
   expect totals.longest_wait <= 200 * microsecond
 }
 
