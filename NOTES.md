@@ -1,7 +1,6 @@
 # Notes
 
 ## Open questions
-- **Should a source whose spins keep finding nothing be gathered instead?** We say no: the median gap alone chooses polling, and a polled source is woken at once after a lull. That suits long bursts, and is costly for short, frequent ones. With three events reported singly every 15 us and wake-ups of 5 us, waking takes 32% of the time and fruitless spinning 31%, where gathering would take 4%. Learning whether spins pay would save that, and hold the start of such a burst.
 - **Should a source that has long been idle keep its share?** We say yes. So among many idle sources, a burst early in a period gets little spinning: one that spins for 1,828 us in 20 periods when it's alone gets 53 us beside 1,000 idle ones, and is gathered instead. Sharing only among recent askers would mend that, and a source that had been idle could then count on nothing in its first period.
 - **Is spinning time held for each source, or for the others together?** We say together. A source that goes past its share must leave it, and it then goes to whoever first asks within their own. With three sources, one can take two thirds at half time, the next its third, and the last gets nothing. That repeats for as long as they ask at the same points of each period. Holding time for each would mean refusing a source within its share while some allowance is left.
 - **Does spinning time that was granted, but not needed, go back to the allowance?** We say no, since the spec limits what's *granted*. A grant is a stretch of the clock, and is charged in full even if the worker spends part of it handling events. So real spinning can be well under the allowance.
@@ -23,6 +22,7 @@
 8. A worker whose traffic has stopped is told to make its last check, and then to sleep.
 9. Rules 2 and 3 hold even if threads obey their answers out of order, provided that no timer is canceled or postponed.
 10. A worker is woken at most once each time it sleeps, and only after an arrival has been reported.
+11. A polled source's sleeping worker is woken at once after a lull, unless the allowance refused it, or most of its recent spins failed and the event comes too soon. Rules 1, 3 and 7 hold for an event that's gathered for either reason.
 
 ## Other rules
 - A source's typical gap and wake-up cost are the medians of the last 15 of each, so its mode follows a change after 8.
@@ -30,7 +30,7 @@
 - A report gives the time of its oldest event, and a poll that of the newest unreported one that it found. The events between two such times count as one gap, as if they had been evenly spread.
 - Events that are reported with an earlier time than the latest so far share the next gap. At the eighth such report in a row, that latest time is taken to be wrong, and gaps are measured from this one.
 - A worker spins for five typical gaps, or for one wake-up's cost if that's longer.
-- A polled source that falls asleep in a lull is woken at once. It's only gathered after the allowance has refused it.
+- A spin that's cut short by the clock's last reading counts as refused, so it neither pays nor fails.
 - A batch is held for at most twice the time that it should take to fill, and keeps the size and hold that it began with.
 - One wake-up that's slower than the delay limit stops gathering until 15 more have been measured.
 - Every source has an equal share of each period, even if it's idle. Unused shares are released to the others steadily through the period, and nothing carries over.

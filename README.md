@@ -3,7 +3,7 @@ Waking a worker for every event is costly under heavy traffic, and constant poll
 
 | Mode | When | What happens |
 |-|-|-|
-| polling | Events come more often than a wake-up takes | The worker spins on an empty queue, on time from an allowance that all the sources share. When that runs out, its events are gathered |
+| polling | Events come more often than a wake-up takes | The worker spins on an empty queue, on time from an allowance that all the sources share. When that runs out, its events are gathered, and they can be [when its spins fail](#when-spins-fail) |
 | gathered | Waking for each event would take over a tenth of the time | The worker is woken for a batch, or at a deadline within the source's delay limit |
 | immediate | Traffic is quiet, or the delay limit is too tight to gather | The worker is woken at once |
 
@@ -53,6 +53,14 @@ fn main() {
 
 A report does a constant amount of work. We measured 7 to 20 ns with a thousand sources, and 25 to 240 ns with a million, where it's slowest if they're visited in a scattered order.
 
+## When spins fail
+Short, frequent bursts would each wake a polled source's worker, only for it to spin in vain. So **when 8 or more of a source's last 15 counted spins failed, an event that comes too soon for its sleeping worker is gathered,** just as it is after the allowance refuses. It still wakes the worker at once if the limits leave no room to gather.
+
+- A spin *pays* if the next poll that's reported after a `:spin` finds something. It *fails* if that poll is answered `:last_check`, whatever the check then finds. It isn't counted if the answer is another `:spin`, or if the allowance refused more time. A new source starts as if all 15 had paid.
+- An event *comes too soon* if its time is before that of the last wake-up plus typical wake-up cost × 100 / `waking_percent`, rounded down. A wake-up's time is the one given to the call that was answered `:wake`. Nothing comes too soon for a source that was never woken.
+
+The mode is still polling, and the worker still spins after each wake-up, so it's woken at once again when its spins pay. Bursts that are further apart, or whose spins mostly pay, still cost a wake-up and a failed spin each.
+
 ## What's proved
 Those in bold hold for every sequence of calls, including calls for other sources. Each is proved of a Governor's answers, by a function that plays the caller.
 
@@ -62,7 +70,7 @@ In [proved.stet](proved.stet):
 - **A worker is woken at most once each time it sleeps,** and only after an arrival has been reported.
 - **A worker is told to sleep exactly when its last check is empty,** with no arrival reported since it was told to make it.
 - **A worker whose traffic has stopped is told to make its last check.** From its first empty poll, it's never told to spin for longer than five times the slowest wake-up that its source has reported.
-- **Polling resumes after a lull.** If a worker spun for as long as `tuning` asked before it slept, and its mode is still polling, the next event wakes it at once.
+- **Polling resumes after a lull, unless most of the recent spins failed and the event comes too soon.** With that one exception, if a worker spun for as long as `tuning` asked before it slept, and its mode is still polling, the next event wakes it at once. In that exception, or if its spin was cut short, the event is gathered for `tuning`'s hold, unless its report fills a batch or there's no time to hold it. The typical cost is the one that `estimates` gives.
 
 In [promises/threads.stet](promises/threads.stet):
 - **No event is stranded.** However the senders, the timer and the worker interleave, and however late or out of order they obey their answers, the worker never sleeps beside a queued event unless a report or a wake-up is on its way, or the timer is set, or about to be, for no later than the last deadline given. That's for callers that follow the tables above, with a wake-up that's remembered and a timer that's never canceled or postponed.

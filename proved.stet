@@ -4,6 +4,7 @@ part promises/sharing, promises/threads
 
 import ./core/allowance { unused_shares_add_up }
 import ./core/source { Source }
+import ./core/spins { Outcome }
 import ./core/units { last_instant }
 import ./pollwake {
   Count, Governor, Instant, Limits, Period, SourceId, Span, Tuning, WakerAction, WorkerAction,
@@ -248,8 +249,6 @@ pub fn an_idle_worker_stops_spinning(
   true
 }
 
-type Outcome = paid | failed
-
 // The first event for a polled source's sleeping worker wakes it at once, with two exceptions: the
 // worker was last told to stop before it had spun for as long as its traffic called for, or 8 of
 // its last 15 spins failed and the event comes too soon. Then the event is gathered, if there's
@@ -266,6 +265,8 @@ pub fn polling_resumes_after_a_lull(
   var recent_spins: List<Outcome> = List.filled(15, Outcome.paid), woken_at: Instant? = none
   for call in calls {
     invariant governor.sources[watched.index].limits == limits
+    invariant governor.sources[watched.index].spins.outcomes() == recent_spins
+    invariant governor.sources[watched.index].woken_at == woken_at
     invariant governor.sources[watched.index].was_refused != spun_in_full
     invariant is_in_lull == (governor.sources[watched.index].phase is :asleep)
     invariant match governor.sources[watched.index].phase {

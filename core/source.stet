@@ -1,7 +1,8 @@
 // Follows one source's worker as it spins, goes to sleep and is woken, and says what to do next.
 import ./allowance { Allowance }
+import ./spins { Spins }
 import ./traffic { Traffic }
-import ./tuning { Limits, Tuning, tune }
+import ./tuning { Limits, Tuning, time_between_wake_ups, tune }
 import ./units { Count, Instant, Span, last_instant }
 
 // What a worker does after it has reported a poll.
@@ -50,6 +51,9 @@ pub type Source {
   pub readonly granted_until: Instant = 0,
   // Whether the worker last stopped polling because the allowance had nothing for it.
   pub readonly was_refused: Bool = false,
+  pub readonly spins: Spins = Spins.new(),
+  // The time that was given to the last call that was answered `:wake`.
+  pub readonly woken_at: Instant? = none,
 }
 
 pub fn Source.new(limits: Limits) -> Source { Source { limits, traffic: Traffic.new() } }
@@ -68,8 +72,11 @@ pub fn Source.arrived(edit self, at: Instant, count: Count) -> WakerAction {
     :asleep => {
       Tuning { spin, batch, hold } = @tuning()
 
-      // After a lull, a busy source goes straight back to polling.
-      if spin > 0 and not @was_refused { return @wake() }
+      // After a lull, a busy source goes straight back to polling, if it's allowed to and it pays.
+      if spin > 0 and not @was_refused and not (@comes_too_soon(at) and @spins.mostly_failed()) {
+        return @wake(at)
+      }
+
       deadline = min(at + hold, last_instant)
       @add_to_batch(Batch { hold, deadline, missing: batch }, at, count)
     }
@@ -77,26 +84,33 @@ pub fn Source.arrived(edit self, at: Instant, count: Count) -> WakerAction {
   }
 }
 
+// Whether waking for an event `at` this time would take more than `waking_percent` of the time.
+fn Source.comes_too_soon(self, at: Instant) -> Bool {
+  @woken_at is some(last) and at < last + time_between_wake_ups(@traffic.estimates(), @limits)
+}
+
 fn Source.add_to_batch(edit self, batch: Batch, at: Instant, count: Count) -> WakerAction {
   // Reports can come out of order, so this event may be the oldest.
   deadline = min(batch.deadline, at + batch.hold)
-  if count >= batch.missing or at >= deadline { return @wake() }
+  if count >= batch.missing or at >= deadline { return @wake(at) }
   @phase = :gathering(Batch { ..batch, deadline, missing: batch.missing - count })
   :gather(deadline)
 }
 
 pub fn Source.timer_fired(edit self, now: Instant) -> WakerAction {
   :gathering(batch) = @phase else return :nothing
-  if now >= batch.deadline { @wake() } else { :gather(batch.deadline) }
+  if now >= batch.deadline { @wake(now) } else { :gather(batch.deadline) }
 }
 
-fn Source.wake(edit self) -> WakerAction {
+fn Source.wake(edit self, at: Instant) -> WakerAction {
+  @woken_at = at
   @phase = :awake
   :wake
 }
 
 pub fn Source.found_events(edit self, now: Instant, count: Count) {
   @traffic.note_found(now, count)
+  if @phase is :spinning(_) { @spins.add(:paid) }
   @phase = :awake
 }
 
@@ -123,6 +137,7 @@ pub fn Source.found_nothing(
     granted = if asked > 0 { allowance.grant(account, now, asked) } else { 0 }
     if granted == 0 {
       @was_refused = wanted > 0
+      if @phase is :spinning(_) and not @was_refused { @spins.add(:failed) }
       @phase = :checking
       return :last_check
     }

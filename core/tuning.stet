@@ -44,12 +44,16 @@ pub fn tune(estimates: Estimates, limits: Limits) -> Tuning {
   // Holding an event gains nothing unless another is likely to join it.
   if gap > slack { return Tuning { spin, batch: 1, hold: 0 } }
 
-  time_between_wake_ups = estimates.typical_wake_cost * 100 / limits.waking_percent
-  batch = time_between_wake_ups.ceil_div(gap).clamp(1, limits.max_batch)
+  batch = time_between_wake_ups(estimates, limits).ceil_div(gap).clamp(1, limits.max_batch)
 
   // If a batch takes twice as long as expected, the traffic has probably stopped.
   time_to_fill = (batch - 1) * gap
   Tuning { spin, batch, hold: min(2 * time_to_fill, slack) }
+}
+
+// Wake-ups that are this far apart take `waking_percent` of the time.
+pub fn time_between_wake_ups(estimates: Estimates, limits: Limits) -> Int {
+  estimates.typical_wake_cost * 100 / limits.waking_percent
 }
 
 // Spinning pays if the next event tends to come in less time than a wake-up costs. Of random gaps,
