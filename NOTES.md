@@ -1,15 +1,7 @@
 # Notes
 
 ## Open questions
-- **Should a source that has long been idle keep its share?** We say yes. So among many idle sources, a burst early in a period gets little spinning: one that spins for 1,828 us in 20 periods when it's alone gets 53 us beside 1,000 idle ones, and is gathered instead. Sharing only among recent askers would mend that, and a source that had been idle could then count on nothing in its first period.
-- **Is spinning time held for each source, or for the others together?** We say together. A source that goes past its share must leave it, and it then goes to whoever first asks within their own. With three sources, one can take two thirds at half time, the next its third, and the last gets nothing. That repeats for as long as they ask at the same points of each period. Holding time for each would mean refusing a source within its share while some allowance is left.
-- **Does spinning time that was granted, but not needed, go back to the allowance?** We say no, since the spec limits what's *granted*. A grant is a stretch of the clock, and is charged in full even if the worker spends part of it handling events. So real spinning can be well under the allowance.
-- **Should a refusal lapse with its period?** We say no. The first event after a refused worker falls asleep is gathered, within its limit, even an hour later. The alternative is to wake it at once, for up to one more wake-up in each period.
-- **Is a period fixed or sliding?** We say fixed: one starts at each multiple of its length on the caller's clock. So a stretch of that length across a boundary can hold up to twice the allowance.
-- **Should the allowance recover from a time that's far ahead?** We say no, since reopening an earlier period could grant its allowance twice. After one worker asks with such a time, every source is gathered or woken at once until the clock reaches that period.
-- **When does an event's wait end?** We say when its worker is running. So a wake-up is scheduled early enough for the slowest of the last 15 to finish within the delay limit. A cost that's reported while a batch is being gathered only counts from the next batch, since `woke` has no answer that could move the timer. Giving it one would close that gap, and change every caller. Time in the queue of a worker that's awake isn't scheduled by the package, and isn't counted.
-- **What is a wake-up's cost?** We take one length of time, from ordering the wake-up until the worker runs, as both its effort and its delay.
-- **Should a Governor refuse another Governor's source?** We only check that its number is in range, so a mixed-up id acts on the wrong source. To tell them apart, the caller would have to give each Governor an identity.
+None.
 
 ## Rules that must always hold
 1. No event is scheduled to wait past its source's delay limit.
@@ -26,15 +18,22 @@
 
 ## Other rules
 - A source's typical gap and wake-up cost are the medians of the last 15 of each, so its mode follows a change after 8.
+- A wake-up's cost is one length of time, from ordering it until the worker runs, and stands for both its effort and its delay.
 - A new source is woken at once, and never spins, until 8 gaps and 8 wake-ups have been measured.
 - A report gives the time of its oldest event, and a poll that of the newest unreported one that it found. The events between two such times count as one gap, as if they had been evenly spread.
 - Events that are reported with an earlier time than the latest so far share the next gap. At the eighth such report in a row, that latest time is taken to be wrong, and gaps are measured from this one.
 - A worker spins for five typical gaps, or for one wake-up's cost if that's longer.
 - A spin that's cut short by the clock's last reading counts as refused, so it neither pays nor fails.
+- A refusal doesn't lapse with its period. The first event after a refused worker falls asleep is gathered, within its limit, even an hour later.
+- An event's wait ends when its worker is running, so a wake-up is scheduled early enough for the slowest of the last 15 to finish within the delay limit. A cost that's reported while a batch is being gathered only counts from the next batch. Time in the queue of a worker that's awake isn't counted.
 - A batch is held for at most twice the time that it should take to fill, and keeps the size and hold that it began with.
 - One wake-up that's slower than the delay limit stops gathering until 15 more have been measured.
-- Every source has an equal share of each period, even if it's idle. Unused shares are released to the others steadily through the period, and nothing carries over.
+- Periods are fixed, and one starts at each multiple of their length on the caller's clock. So a stretch of that length across a boundary can hold up to twice the allowance.
+- A grant is a stretch of the clock, and is charged in full even if the worker spends part of it handling events. Time that wasn't needed doesn't go back to the allowance.
+- Every source has an equal share of each period, however long it has been idle. Unused shares are released to the others steadily through the period, and nothing carries over.
+- Spinning time is held for the other sources together, and goes to whichever first asks within its own share. So the same source can get nothing in every period.
 - A source that's added after a period's first grant can only borrow until the next period. Sources can't be removed.
-- A poll that's timed in a period before the latest one that anyone asked in gets no new spinning time.
+- A poll that's timed in a period before the latest one that anyone asked in gets no new spinning time. So after one worker asks with a time that's far ahead, nothing is granted until the clock reaches that period.
 - If a worker's clock goes back to before its grant began, it has to ask again, and its spin counts from the earlier time.
+- A Governor only checks that a source's number is in range, so another Governor's id acts on the wrong source.
 - Clock readings run from 0 to 2^62 ns, and lengths of time to 2^55 ns, which is over a year. A number outside its range is the caller's mistake, and panics. No deadline is later than the clock's last reading.

@@ -51,6 +51,10 @@ fn main() {
 - `Limits` also has `max_batch`, for a queue that can fill up, and `waking_percent`, which changes the tenth above.
 - `estimates(source)`, `tuning(source)` and `allowance_left(now)` show what's been learned and spent.
 
+Two things can cost a source its spinning:
+- **Idle sources keep their shares,** which are only released as the period goes by. So among many idle sources, a burst early in a period gets little spinning, and is gathered instead.
+- **One poll that's timed far ahead stops all spinning until the clock gets there.** If it asks for time, that closes every earlier period, for every source.
+
 A report does a constant amount of work. We measured 7 to 20 ns with a thousand sources, and 25 to 240 ns with a million, where it's slowest if they're visited in a scattered order.
 
 ## When spins fail

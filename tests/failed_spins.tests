@@ -24,14 +24,22 @@ fn Governor.add_trained(edit self, limits: Limits = usual) -> SourceId {
   id
 }
 
-// Sends bursts 20 us apart, from 100 us on. Each wakes the worker, whose spin then fails.
-fn Governor.send_bursts(edit self, id: SourceId, bursts: Size) {
+// Sends bursts 20 us apart. Each wakes the worker, whose spin then fails.
+fn Governor.send_bursts(edit self, id: SourceId, start: Instant, bursts: Size) {
   for burst in 0..bursts {
-    at = 100_000 + burst * 20_000
+    at = start + burst * 20_000
     expect @arrived(id, at) == :wake
     for later in [1000, 2000] { expect @arrived(id, at + later) == :nothing }
     expect @polled(id, at + 5000, found: 3) == :poll_again
     @settle(id, at + 5000)
+  }
+}
+
+// Has each of these spins find an event after 1 us.
+fn Governor.pay_spins(edit self, id: SourceId, start: Instant, spins: Size) {
+  for now in start..start + spins * 1000 by 1000 {
+    expect @polled(id, now, found: 0) is :spin(_)
+    expect @polled(id, now + 1000, found: 1) == :poll_again
   }
 }
 
@@ -43,7 +51,7 @@ fn after_bursts(
 ) -> (Governor, SourceId) {
   var governor = Governor.new(spin_allowance, period: 10 * millisecond)
   id = governor.add_trained(limits)
-  governor.send_bursts(id, bursts)
+  governor.send_bursts(id, 100_000, bursts)
   (governor, id)
 }
 
@@ -91,12 +99,58 @@ test "a worker is woken at once again when most of its last 15 spins have paid" 
   (paid, answer) = each((7, WakerAction.gather(428_000)), (8, WakerAction.wake))
   expect governor.arrived(id, 300_000) == :wake
   expect governor.polled(id, 305_000, found: 1) == :poll_again
-  end = 305_000 + paid * 1000
-  for now in 305_000..end by 1000 {
-    expect governor.polled(id, now, found: 0) is :spin(_)
-    expect governor.polled(id, now + 1000, found: 1) == :poll_again
-  }
-
-  governor.settle(id, end)
+  governor.pay_spins(id, 305_000, paid)
+  governor.settle(id, 305_000 + paid * 1000)
   expect governor.arrived(id, 330_000) == answer
+}
+
+test "a full batch that began too soon wakes the worker, and counts as its last wake-up" {
+  var (governor, id) = after_bursts(8, Limits { ..usual, max_batch: 3 })
+  expect governor.arrived(id, 260_000, count: 2) == :gather(264_000)
+  expect governor.arrived(id, 262_000) == :wake
+  expect governor.polled(id, 267_000, found: 3) == :poll_again
+  governor.settle(id, 267_000)
+  (at, answer) = each((311_999, WakerAction.gather(315_999)), (312_000, WakerAction.wake))
+  expect governor.arrived(id, at) == answer
+}
+
+test "a spin has failed even if the last check then finds an event" {
+  var (governor, id) = after_bursts(7)
+  expect governor.polled(id, 240_000, found: 0) == :spin(245_000)
+  expect governor.polled(id, 245_000, found: 0) == :last_check
+  expect governor.polled(id, 245_000, found: 1) == :poll_again
+
+  // These eight spins leave exactly eight failures among the last 15, counting the one above.
+  governor.pay_spins(id, 245_000, 7)
+  governor.settle(id, 252_000)
+  expect governor.arrived(id, 260_000) == :gather(358_000)
+}
+
+test "a spin that's answered with another isn't counted" {
+  var (governor, id) = after_bursts(6)
+  for now in 220_000..220_020 { expect governor.polled(id, now, found: 0) == :spin(225_000) }
+  governor.settle(id, 225_000)
+  expect governor.arrived(id, 230_000) == :wake
+  expect governor.polled(id, 235_000, found: 1) == :poll_again
+  governor.settle(id, 235_000)
+  expect governor.arrived(id, 250_000) == :gather(348_000)
+}
+
+test "a spin that the allowance cuts short isn't counted" {
+  var (governor, id) = after_bursts(6, spin_allowance: 32_000)
+  expect governor.polled(id, 220_000, found: 0) == :spin(222_000)
+  governor.settle(id, 222_000)
+
+  // It takes two more failures, in the next period, to make eight. The first ends the refusal.
+  next = 10 * millisecond
+  governor.settle(id, next)
+  governor.send_bursts(id, next + 20_000, 1)
+  expect governor.arrived(id, next + 40_000) == :gather(next + 138_000)
+}
+
+test "nothing comes too soon for a source that was never woken, though another was" {
+  var (governor, _) = after_bursts(8)
+  id = governor.add_trained()
+  for spin in 0..15 { governor.settle(id, 20_000 + spin * 5000) }
+  expect governor.arrived(id, each(0, 260_000)) == :wake
 }

@@ -190,6 +190,15 @@ test "short, frequent bursts take little waking or spinning" {
   expect totals.longest_wait <= 200 * microsecond
 }
 
+// A burst that lands in this worker's spin pays three times, so its events are gathered less often.
+test "a worker that polls between the events of a short burst still wakes for under a tenth" {
+  bursts = Bursts { events: 3, gap: 100, interval: 15 * microsecond }
+  totals = bursts.run(100 * millisecond, poll_time: each(20, 50))
+  expect totals.wake_ups * wake_cost < 10 * millisecond
+  expect totals.spin_time < 10 * millisecond
+  expect totals.longest_wait <= 200 * microsecond
+}
+
 // Each burst is polled, comes too soon after the one before, and is too quick for more than one
 // spin to pay. Pairs are left out, since the gap between two of them becomes the typical one.
 test "waking keeps to its tenth of the time for quick bursts, however frequent" (seed: u64) {
