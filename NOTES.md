@@ -1,7 +1,8 @@
 # Notes
 
 ## Open questions
-None.
+- **Should one burst be able to pay several spins?** We say yes, since the rule counts every `:spin` whose next poll finds something. So the saving depends on how fast the worker polls. With three events 100 ns apart every 15 us, and wake-ups of 5 us, waking and spinning each take 4% of the time if a poll takes 100 ns. If it takes 50 ns or less, each event pays a spin, and they each take over 9%, where the owner expects under 6%. Counting one paid spin for each grant should close that gap, and polling would come back more slowly.
+- **Should bursts of two events be gathered steadily too?** We say no, since the rule about failed spins leaves the tuning alone. Half of their gaps are long, so the typical gap is the pause just as each burst begins, and the batch is sized for that. With pairs every 11 to 49 us, waking takes 10% to 19% of the time. Mending that would change how gaps are learned.
 
 ## Rules that must always hold
 1. No event is scheduled to wait past its source's delay limit.

@@ -65,6 +65,8 @@ Short, frequent bursts would each wake a polled source's worker, only for it to 
 
 The mode is still polling, and the worker still spins after each wake-up, so it's woken at once again when its spins pay. Bursts that are further apart, or whose spins mostly pay, still cost a wake-up and a failed spin each.
 
+We simulated three events 100 ns apart every 15 us, with wake-ups of 5 us. Waking and spinning each take about 4% of the time if a poll takes 100 ns. They take 9% to 10% if the worker is fast enough to report an empty poll between the events, since each event then pays a spin.
+
 ## What's proved
 Those in bold hold for every sequence of calls, including calls for other sources. Each is proved of a Governor's answers, by a function that plays the caller.
 
@@ -91,7 +93,7 @@ In [core/window.stet](core/window.stet) and [pollwake.stet](pollwake.stet):
 
 ## What's only tested or checked
 - Turning arrivals and polls into gaps is tested by examples, against a plain version, and on evenly spaced events that are reported in groups or out of order.
-- The choice of mode, spin, batch and hold, within the limits above, is tested by examples and on simulated traffic. So is how evenly busy sources split spare time. Each workload runs with every arrival reported, and again with none reported while the worker polls.
+- The choice of mode, spin, batch and hold, within the limits above, is tested by examples and on simulated traffic. So are the effort that's saved on short bursts, and how evenly busy sources split spare time. Each workload runs with every arrival reported, and again with none reported while the worker polls.
 - `allowance_left` is tested by examples.
 - The demo is tested under simulated interleavings, and so is a caller with two senders and a timer of its own.
 
