@@ -55,7 +55,7 @@ Two things can cost a source its spinning:
 - **Idle sources keep their shares,** which are only released as the period goes by. So among many idle sources, a burst early in a period gets little spinning, and is gathered instead.
 - **One poll that's timed far ahead stops all spinning until the clock gets there.** If it asks for time, that closes every earlier period, for every source.
 
-A report does a constant amount of work. We measured 7 to 20 ns with a thousand sources, and 25 to 240 ns with a million, where it's slowest if they're visited in a scattered order.
+A report does a constant amount of work. We measured 7 to 25 ns with a thousand sources, and 25 to 260 ns with a million, where it's slowest if they're visited in a scattered order.
 
 ## When spins fail
 Short, frequent bursts would each wake a polled source's worker, only for it to spin in vain. So **when 8 or more of a source's last 15 counted spins failed, an event that comes too soon for its sleeping worker is gathered,** just as it is after the allowance refuses. It still wakes the worker at once if the limits leave no room to gather.
