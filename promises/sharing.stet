@@ -54,9 +54,9 @@ pub fn spinning_stays_within_allowance(
 
     if governor.has(id) and governor.polled(id, now, found) is :spin(until) {
       from = spins[id.index].note_spin(now, until)
+      spec latest_end = governor.allowance.period_end
 
       // Any new time lies in the latest period, and periods don't overlap.
-      spec latest_end = governor.allowance.period_end
       prove from == until or (latest_end - period <= from and until <= latest_end)
       prove latest_end == period_end
         or latest_end <= period_start
