@@ -9,7 +9,7 @@ pub module
 must only panic explicitly
 
 import ./core/allowance { Allowance }
-import ./core/source { Source }
+import ./core/worker { Worker }
 import ./core/tuning
 import ./core/units
 
@@ -21,8 +21,8 @@ pub type Limits = tuning.Limits
 pub type Estimates = tuning.Estimates
 pub type Tuning = tuning.Tuning
 pub type Mode = tuning.Mode
-pub type WorkerAction = source.WorkerAction
-pub type WakerAction = source.WakerAction
+pub type WorkerAction = worker.WorkerAction
+pub type WakerAction = worker.WakerAction
 
 pub const microsecond = 1000
 pub const millisecond = 1_000_000
@@ -33,10 +33,10 @@ SourceId is Equal
 
 // Governs any number of sources, each of which has one worker.
 pub type Governor {
-  internal readonly sources: List<Source> = [],
+  internal readonly workers: List<Worker> = [],
   internal readonly allowance: Allowance,
 }
-  claim @allowance.accounts.size == @sources.size
+  claim @allowance.accounts.size == @workers.size
 
 // Grants the sources at most `spin_allowance` of spinning between them in each `period`. The
 // allowance may be longer than the period, if several workers can spin at once.
@@ -48,12 +48,12 @@ pub fn Governor.new(spin_allowance: Span, period: Period) -> Governor {
 pub fn Governor.add_source(edit self, limits: Limits) -> SourceId {
   claim @has(result) and not (old self).has(result)
 
-  @sources.push(Source.new(limits))
-  @allowance.add_source()
-  SourceId { index: @sources.size - 1 }
+  @workers.push(Worker.new(limits))
+  @allowance.add_worker()
+  SourceId { index: @workers.size - 1 }
 }
 
-pub fn Governor.has(self, id: SourceId) -> Bool { id.index < @sources.size }
+pub fn Governor.has(self, id: SourceId) -> Bool { id.index < @workers.size }
 
 // Reports events that have been put where the worker's next poll will find them. Their delay is
 // counted from `at`, which is when the oldest of them arrived.
@@ -65,7 +65,7 @@ pub fn Governor.arrived(edit self, id: SourceId, at: Instant, count: Count = 1) 
 
   claim never allocates
 
-  @sources[id.index].arrived(at, count)
+  @workers[id.index].arrived(at, count)
 }
 
 // Reports that the timer for a `:gather` has fired, and is no longer set. One that's early or out
@@ -75,7 +75,7 @@ pub fn Governor.timer_fired(edit self, id: SourceId, now: Instant) -> WakerActio
 
   claim never allocates
 
-  @sources[id.index].timer_fired(now)
+  @workers[id.index].timer_fired(now)
 }
 
 // Reports how many events the worker's poll found, which is 0 for an empty poll.
@@ -86,7 +86,7 @@ pub fn Governor.polled(edit self, id: SourceId, now: Instant, found: Size) -> Wo
   claim if result is :spin(deadline) { deadline > now }
   claim never allocates
 
-  edit polled = @sources[id.index]
+  edit polled = @workers[id.index]
   if found > 0 {
     polled.found_events(now, found)
     return :poll_again
@@ -102,21 +102,21 @@ pub fn Governor.woke(edit self, id: SourceId, cost: Span) {
 
   claim never allocates
 
-  @sources[id.index].traffic.note_wake_up(cost)
+  @workers[id.index].traffic.note_wake_up(cost)
 }
 
 // Returns what has been learned of a source.
 pub fn Governor.estimates(self, id: SourceId) -> Estimates {
   require @has(id)
 
-  @sources[id.index].traffic.estimates()
+  @workers[id.index].traffic.estimates()
 }
 
 // Returns what a source's traffic calls for now.
 pub fn Governor.tuning(self, id: SourceId) -> Tuning {
   require @has(id)
 
-  @sources[id.index].tuning()
+  @workers[id.index].tuning()
 }
 
 // Returns how much spinning can still be granted in the period that `now` is in.

@@ -3,7 +3,7 @@
 part promises/sharing, promises/threads
 
 import ./core/allowance { unused_shares_add_up }
-import ./core/source { Source }
+import ./core/worker as source { Worker }
 import ./core/spins { Outcome }
 import ./core/units { last_instant }
 import ./pollwake {
@@ -45,9 +45,9 @@ pub fn no_event_waits_too_long(edit governor: Governor, limits: Limits, calls: [
   var is_asleep = true, due: Int? = none, deadline = 0
   var recent_costs: List<Span> = List.filled(15, 0), time_to_wake: Span = 0
   for call in calls {
-    invariant governor.has(watched) and governor.sources[watched.index].limits == limits
-    invariant recent_costs == governor.sources[watched.index].traffic.wake_costs.samples()
-    invariant match governor.sources[watched.index].phase {
+    invariant governor.has(watched) and governor.workers[watched.index].limits == limits
+    invariant recent_costs == governor.workers[watched.index].traffic.wake_costs.samples()
+    invariant match governor.workers[watched.index].phase {
       :asleep => is_asleep and due is none
       :gathering(batch) => is_asleep
         and batch.hold + time_to_wake <= limits.delay_limit
@@ -103,8 +103,8 @@ pub fn a_full_batch_wakes_the_worker(
   watched = governor.add_source(limits)
   var is_asleep = true, room: Int = limits.max_batch
   for call in calls {
-    invariant governor.has(watched) and governor.sources[watched.index].limits == limits
-    invariant match governor.sources[watched.index].phase {
+    invariant governor.has(watched) and governor.workers[watched.index].limits == limits
+    invariant match governor.workers[watched.index].phase {
       :asleep => room == limits.max_batch
       :gathering(batch) => batch.missing <= room
       else => not is_asleep
@@ -143,7 +143,7 @@ pub fn a_worker_is_woken_once_per_sleep(
   watched = governor.add_source(limits)
   var is_asleep = true, has_event = false
   for call in calls {
-    invariant match governor.sources[watched.index].phase {
+    invariant match governor.workers[watched.index].phase {
       :asleep => is_asleep
       :gathering(_) => is_asleep and has_event
       else => true
@@ -181,7 +181,7 @@ pub fn sleep_follows_a_last_check(edit governor: Governor, limits: Limits, calls
   var is_checking = false
   for call in calls {
     invariant governor.has(watched)
-    invariant is_checking == (governor.sources[watched.index].phase is :checking)
+    invariant is_checking == (governor.workers[watched.index].phase is :checking)
 
     match call {
       :polled(id, now, found) if id == watched => {
@@ -212,15 +212,15 @@ pub fn an_idle_worker_stops_spinning(
   watched = governor.add_source(limits)
   var slowest: Span = 0, idle_since: Instant? = none, is_checking = false
   for call in calls {
-    invariant every cost in governor.sources[watched.index].traffic.wake_costs.samples() {
+    invariant every cost in governor.workers[watched.index].traffic.wake_costs.samples() {
       cost <= slowest
     }
 
-    invariant governor.sources[watched.index].granted_until
-      <= governor.sources[watched.index].granted_from + 5 * slowest
-    invariant is_checking == (governor.sources[watched.index].phase is :checking)
-    invariant if governor.sources[watched.index].phase is :spinning(since) {
-      idle_since == since and governor.sources[watched.index].granted_until <= since + 5 * slowest
+    invariant governor.workers[watched.index].granted_until
+      <= governor.workers[watched.index].granted_from + 5 * slowest
+    invariant is_checking == (governor.workers[watched.index].phase is :checking)
+    invariant if governor.workers[watched.index].phase is :spinning(since) {
+      idle_since == since and governor.workers[watched.index].granted_until <= since + 5 * slowest
     } else {
       idle_since is none
     }
@@ -264,12 +264,12 @@ pub fn polling_resumes_after_a_lull(
   var spinning_since: Instant? = none, spun_in_full = true, is_in_lull = true
   var recent_spins: List<Outcome> = List.filled(15, Outcome.paid), woken_at: Instant? = none
   for call in calls {
-    invariant governor.sources[watched.index].limits == limits
-    invariant governor.sources[watched.index].spins.outcomes() == recent_spins
-    invariant governor.sources[watched.index].woken_at == woken_at
-    invariant governor.sources[watched.index].was_refused != spun_in_full
-    invariant is_in_lull == (governor.sources[watched.index].phase is :asleep)
-    invariant match governor.sources[watched.index].phase {
+    invariant governor.workers[watched.index].limits == limits
+    invariant governor.workers[watched.index].spins.outcomes() == recent_spins
+    invariant governor.workers[watched.index].woken_at == woken_at
+    invariant governor.workers[watched.index].was_refused != spun_in_full
+    invariant is_in_lull == (governor.workers[watched.index].phase is :asleep)
+    invariant match governor.workers[watched.index].phase {
       :spinning(since) => spinning_since == since
       else => spinning_since is none
     }

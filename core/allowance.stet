@@ -1,9 +1,9 @@
-// Shares the spinning time of each period among the sources.
+// Shares the spinning time of each period among the workers.
 //
-// Every source has an equal share, and up to that it's granted whatever is left. Beyond that it
+// Every worker has an equal share, and up to that it's granted whatever is left. Beyond that it
 // borrows from the shares that others haven't used. Those are released steadily as the period goes
-// by, so a busy source can use nearly everything, and one that starts late still finds some.
-// A source that has had more than its rivals also leaves some for them to catch up.
+// by, so a busy worker can use nearly everything, and one that starts late still finds some.
+// A worker that has had more than its rivals also leaves some for them to catch up.
 import ./units { Instant, Span }
 
 pub type Period = Span where it >= 1
@@ -20,7 +20,7 @@ pub type Allowance {
   pub readonly left: Span = 0,
   share: Span = 0,
   pub readonly unused_shares: Span = 0,
-  askers: Size = 0,  // How many sources have asked for time.
+  askers: Size = 0,  // How many workers have asked for time.
 }
   claim @left <= @per_period and @period_end % @period == 0
   claim every account in @accounts { account.period_end <= @period_end }
@@ -36,14 +36,14 @@ pub fn Allowance.new(per_period: Span, period: Period) -> Allowance {
   Allowance { per_period, period }
 }
 
-// The new source can borrow at once, and has a share from the next period on.
-pub fn Allowance.add_source(edit self) {
+// The new worker can borrow at once, and has a share from the next period on.
+pub fn Allowance.add_worker(edit self) {
   @accounts.push(Account { period_end: @period_end, unused_share: 0 })
 }
 
-// Returns how long a source may spin for, starting at `now`.
-pub fn Allowance.grant(edit self, source: Size, now: Instant, wanted: Int) -> Span {
-  require source < @accounts.size, wanted >= 0
+// Returns how long a worker may spin for, starting at `now`.
+pub fn Allowance.grant(edit self, worker: Size, now: Instant, wanted: Int) -> Span {
+  require worker < @accounts.size, wanted >= 0
 
   // All that's granted is charged to the period that it lies in.
   claim result <= wanted
@@ -54,13 +54,13 @@ pub fn Allowance.grant(edit self, source: Size, now: Instant, wanted: Int) -> Sp
     @period_end - @period <= now < @period_end and @left == @per_period - result
   }
 
-  // A source that goes beyond its own share leaves the others theirs, in proportion to how much of
+  // A worker that goes beyond its own share leaves the others theirs, in proportion to how much of
   // the period is still to come.
-  spec entitled = (old self).share_at(source, now)
+  spec entitled = (old self).share_at(worker, now)
 
-  claim @unused_share(source) == max(entitled - result, 0)
+  claim @unused_share(worker) == max(entitled - result, 0)
   claim every other in 0..@accounts.size {
-    other == source or @unused_share(other) == (old self).share_at(other, now)
+    other == worker or @unused_share(other) == (old self).share_at(other, now)
   }
 
   claim if result > entitled { @left * @period >= @unused_shares * (@period_end - now) }
@@ -81,14 +81,14 @@ pub fn Allowance.grant(edit self, source: Size, now: Instant, wanted: Int) -> Sp
   time_left = @period_end - now
   if time_left > @period { return 0 }
 
-  var account = @accounts[source]
+  var account = @accounts[worker]
   if account.period_end != @period_end {
     account = Account { period_end: @period_end, unused_share: @share }
   }
 
   if not replace(edit account.has_asked, true) { @askers += 1 }
 
-  // The lead is how far this source is ahead of the average asker. If that weren't held back too,
+  // The lead is how far this worker is ahead of the average asker. If that weren't held back too,
   // whoever is spinning would take each bit of time as soon as it's released.
   lead = max(account.granted - (@per_period - @left) / @askers, 0)
   own = account.unused_share
@@ -99,7 +99,7 @@ pub fn Allowance.grant(edit self, source: Size, now: Instant, wanted: Int) -> Sp
   from_own = min(granted, own)
   account.unused_share -= from_own
   account.granted += granted
-  @accounts[source] = account
+  @accounts[worker] = account
   @unused_shares -= from_own
   @left -= granted
   granted
@@ -120,17 +120,17 @@ fn Allowance.start_period(edit self, now: Instant) {
   @askers = 0
 }
 
-// What's left of a source's own share, if time is asked for at `now`.
-spec fn Allowance.share_at(self, source: Size, now: Instant) -> Int {
-  require source < @accounts.size
+// What's left of a worker's own share, if time is asked for at `now`.
+spec fn Allowance.share_at(self, worker: Size, now: Instant) -> Int {
+  require worker < @accounts.size
 
-  if now < @period_end { @unused_share(source) } else { @per_period / @accounts.size }
+  if now < @period_end { @unused_share(worker) } else { @per_period / @accounts.size }
 }
 
-pub spec fn Allowance.unused_share(self, source: Size) -> Span {
-  require source < @accounts.size
+pub spec fn Allowance.unused_share(self, worker: Size) -> Span {
+  require worker < @accounts.size
 
-  @accounts[source].unused_in(@period_end, @share)
+  @accounts[worker].unused_in(@period_end, @share)
 }
 
 spec fn Account.unused_in(self, period_end: Int, share: Span) -> Span {
@@ -139,7 +139,7 @@ spec fn Account.unused_in(self, period_end: Int, share: Span) -> Span {
 
 pub proof fn unused_shares_add_up(allowance: Allowance, shares: [Int]) {
   require shares.size == allowance.accounts.size
-  require every source, share in shares { allowance.unused_share(source) == share }
+  require every worker, share in shares { allowance.unused_share(worker) == share }
 
   claim shares.sum() == allowance.unused_shares
 }

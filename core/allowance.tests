@@ -1,7 +1,7 @@
 // Returns an allowance of 400 in each period of 1000.
 fn shared_among(sources: Size) -> Allowance {
   var allowance = Allowance.new(400, 1000)
-  for _ in 0..sources { allowance.add_source() }
+  for _ in 0..sources { allowance.add_worker() }
   allowance
 }
 
@@ -60,7 +60,7 @@ test "a source that starts late finds time held for it" {
 test "a source that's added during a period has a share from the next one" {
   var allowance = shared_among(1)
   expect allowance.grant(0, 0, 100) == 100
-  allowance.add_source()
+  allowance.add_worker()
   expect allowance.grant(1, 100, 1000) == 30
   expect allowance.grant(1, 1000, 1000) == 200
 }
@@ -68,7 +68,7 @@ test "a source that's added during a period has a share from the next one" {
 test "sources that are added during a period split its spare time almost evenly" {
   var allowance = shared_among(1)
   expect allowance.grant(0, 0, 1) == 1
-  for _ in 0..2 { allowance.add_source() }
+  for _ in 0..2 { allowance.add_worker() }
   var totals = [0, 0]
   for now in 0..1000 {
     for newcomer in 0..2 { totals[newcomer] += allowance.grant(1 + newcomer, now, 1) }

@@ -1,4 +1,4 @@
-// Remembers whether a source's last few spins found anything.
+// Remembers whether a worker's last few spins found anything.
 
 // This is odd, so that there's never a tie.
 const capacity = 15
@@ -7,7 +7,7 @@ pub type Outcome = paid | failed
 
 pub type Spins { ring: [Outcome; capacity], oldest: u8 where it < capacity = 0 }
 
-// A new source starts as if every spin had paid.
+// A new worker starts as if every spin had paid.
 pub fn Spins.new() -> Spins { Spins { ring: [:paid; capacity] } }
 
 // Adds a spin, and forgets the oldest.

@@ -17,8 +17,8 @@ fn Stretch.note_spin(edit self, now: Instant, until: Int) -> Int {
   from
 }
 
-spec fn Stretch.is_granted_to(self, source: Source) -> Bool {
-  @from == source.granted_from and @until == source.granted_until
+spec fn Stretch.is_granted_to(self, worker: Worker) -> Bool {
+  @from == worker.granted_from and @until == worker.granted_until
 }
 
 // The time that the `:spin` answers add up to, within any one period, is at most the allowance.
@@ -36,8 +36,8 @@ pub fn spinning_stays_within_allowance(
   period_end = period_start + period
   var governor = Governor.new(allowance, period), spins = List<Stretch>(), granted = 0
   for call in calls {
-    invariant spins.size == governor.sources.size
-    invariant every index, source in governor.sources { spins[index].is_granted_to(source) }
+    invariant spins.size == governor.workers.size
+    invariant every index, worker in governor.workers { spins[index].is_granted_to(worker) }
 
     // The total is zero before the period, is what's been charged during it, and then stays put.
     invariant 0 <= granted <= allowance
@@ -125,9 +125,9 @@ spec fn Ledger.agrees_with(self, governor: Governor) -> Bool {
     and @period == governor.allowance.period
     and @period_end == governor.allowance.period_end
     and @left == governor.allowance.left
-    and @spins.size == governor.sources.size
-    and @unused_shares.size == governor.sources.size
-    and (every index, source in governor.sources { @spins[index].is_granted_to(source) })
+    and @spins.size == governor.workers.size
+    and @unused_shares.size == governor.workers.size
+    and (every index, worker in governor.workers { @spins[index].is_granted_to(worker) })
     and every index, unused in @unused_shares { governor.allowance.unused_share(index) == unused }
 }
 
@@ -191,7 +191,7 @@ pub fn a_source_gets_its_share(
       and ledger.period == period
       and ledger.allowance == allowance
     invariant match if governor.has(watched) {
-      governor.sources[watched.index].phase
+      governor.workers[watched.index].phase
     } else {
       :asleep
     } {

@@ -13,7 +13,7 @@ pub type Step =
   | report_cost(Span)
   | call_for_another_source(Call)
 
-type Worker = asleep | about_to_poll | about_to_report(Size)
+type Activity = asleep | about_to_poll | about_to_report(Size)
 
 // However the threads interleave, a worker never sleeps beside a queued event unless an arrival is
 // about to be reported or a timer is set. That holds even though this caller stops reporting
@@ -22,10 +22,10 @@ pub fn no_event_is_stranded(edit governor: Governor, limits: Limits, steps: [Ste
   claim result
 
   id = governor.add_source(limits)
-  var worker = Worker.asleep, queued = 0, unreported = 0, is_reporting = true, has_timer = false
+  var worker = Activity.asleep, queued = 0, unreported = 0, is_reporting = true, has_timer = false
   for step in steps {
     invariant governor.has(id) and queued >= 0 and unreported >= 0
-    invariant match governor.sources[id.index].phase {
+    invariant match governor.workers[id.index].phase {
       :awake | :spinning(_) => worker is not :asleep
       :checking => is_reporting
         and worker is not :asleep
@@ -88,7 +88,7 @@ pub type LateStep =
   | report_cost(Span)
   | call_for_another_source(Call)
 
-type LateWorker = asleep | about_to_poll | about_to_report(Size) | about_to_obey(WorkerAction)
+type LateActivity = asleep | about_to_poll | about_to_report(Size) | about_to_obey(WorkerAction)
 
 // However late the answers are obeyed, and in whatever order, a worker never sleeps beside a queued
 // event unless a report or a wake-up is on its way, or a timer is set or about to be for no later
@@ -101,12 +101,12 @@ pub fn late_answers_strand_no_event(
   claim result
 
   id = governor.add_source(limits)
-  var worker = LateWorker.asleep, queued = 0, unreported = 0, is_reporting = true
+  var worker = LateActivity.asleep, queued = 0, unreported = 0, is_reporting = true
   var unobeyed = List<WakerAction>(), is_signaled = false
   var timer: Int? = none, unreported_timers = 0, deadline = 0
   for step in steps {
     invariant governor.has(id) and queued >= 0 and unreported >= 0 and unreported_timers >= 0
-    invariant match governor.sources[id.index].phase {
+    invariant match governor.workers[id.index].phase {
       :awake | :spinning(_) =>
         worker is not :asleep | :about_to_obey(:sleep) or is_signaled or unobeyed.has(:wake)
       :checking => match worker {

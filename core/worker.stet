@@ -1,4 +1,4 @@
-// Follows one source's worker as it spins, goes to sleep and is woken, and says what to do next.
+// Follows a worker as it spins, goes to sleep and is woken, and says what to do next.
 import ./allowance { Allowance }
 import ./spins { Spins }
 import ./traffic { Traffic }
@@ -40,10 +40,10 @@ pub type Phase =
 // A batch keeps the tuning that it began with.
 pub data Batch { hold: Span, deadline: Instant, missing: Int where it >= 1 }
 
-pub type Source {
+pub type Worker {
   pub readonly limits: Limits,
   pub traffic: Traffic,
-  // A source starts asleep. If its worker is really awake, that costs at most one needless wake-up,
+  // A worker starts asleep. If it's really awake, that costs at most one needless wake-up,
   // where the opposite mistake would strand an event.
   pub readonly phase: Phase = :asleep,
   // The latest grant. It outlasts the events that are found, so one grant serves many.
@@ -56,11 +56,11 @@ pub type Source {
   pub readonly woken_at: Instant? = none,
 }
 
-pub fn Source.new(limits: Limits) -> Source { Source { limits, traffic: Traffic.new() } }
+pub fn Worker.new(limits: Limits) -> Worker { Worker { limits, traffic: Traffic.new() } }
 
-pub fn Source.tuning(self) -> Tuning { tune(@traffic.estimates(), @limits) }
+pub fn Worker.tuning(self) -> Tuning { tune(@traffic.estimates(), @limits) }
 
-pub fn Source.arrived(edit self, at: Instant, count: Count) -> WakerAction {
+pub fn Worker.arrived(edit self, at: Instant, count: Count) -> WakerAction {
   @traffic.note_arrived(at, count)
   match @phase {
     :awake | :spinning(_) => :nothing
@@ -72,7 +72,7 @@ pub fn Source.arrived(edit self, at: Instant, count: Count) -> WakerAction {
     :asleep => {
       Tuning { spin, batch, hold } = @tuning()
 
-      // After a lull, a busy source goes straight back to polling, if it's allowed to and it pays.
+      // After a lull, a busy worker goes straight back to polling, if it's allowed to and it pays.
       if spin > 0 and not @was_refused and not (@comes_too_soon(at) and @spins.mostly_failed()) {
         return @wake(at)
       }
@@ -85,11 +85,11 @@ pub fn Source.arrived(edit self, at: Instant, count: Count) -> WakerAction {
 }
 
 // Whether waking for an event `at` this time would take more than `waking_percent` of the time.
-fn Source.comes_too_soon(self, at: Instant) -> Bool {
+fn Worker.comes_too_soon(self, at: Instant) -> Bool {
   @woken_at is some(last) and at < last + time_between_wake_ups(@traffic.estimates(), @limits)
 }
 
-fn Source.add_to_batch(edit self, batch: Batch, at: Instant, count: Count) -> WakerAction {
+fn Worker.add_to_batch(edit self, batch: Batch, at: Instant, count: Count) -> WakerAction {
   // Reports can come out of order, so this event may be the oldest.
   deadline = min(batch.deadline, at + batch.hold)
   if count >= batch.missing or at >= deadline { return @wake(at) }
@@ -97,25 +97,25 @@ fn Source.add_to_batch(edit self, batch: Batch, at: Instant, count: Count) -> Wa
   :gather(deadline)
 }
 
-pub fn Source.timer_fired(edit self, now: Instant) -> WakerAction {
+pub fn Worker.timer_fired(edit self, now: Instant) -> WakerAction {
   :gathering(batch) = @phase else return :nothing
   if now >= batch.deadline { @wake(now) } else { :gather(batch.deadline) }
 }
 
-fn Source.wake(edit self, at: Instant) -> WakerAction {
+fn Worker.wake(edit self, at: Instant) -> WakerAction {
   @woken_at = at
   @phase = :awake
   :wake
 }
 
-pub fn Source.found_events(edit self, now: Instant, count: Count) {
+pub fn Worker.found_events(edit self, now: Instant, count: Count) {
   @traffic.note_found(now, count)
   if @phase is :spinning(_) { @spins.add(:paid) }
   @phase = :awake
 }
 
-// `account` is this source's position in the allowance.
-pub fn Source.found_nothing(
+// `account` is this worker's position in the allowance.
+pub fn Worker.found_nothing(
   edit self,
   now: Instant,
   edit allowance: Allowance,
