@@ -102,14 +102,14 @@ pub fn Governor.woke(edit self, id: SourceId, cost: Span) {
 
   claim never allocates
 
-  @workers[id.index].traffic.note_wake_up(cost)
+  @workers[id.index].woke(cost)
 }
 
 // Returns what has been learned of a source.
 pub fn Governor.estimates(self, id: SourceId) -> Estimates {
   require @has(id)
 
-  @workers[id.index].traffic.estimates()
+  @workers[id.index].estimates()
 }
 
 // Returns what a source's traffic calls for now.

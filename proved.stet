@@ -46,7 +46,7 @@ pub fn no_event_waits_too_long(edit governor: Governor, limits: Limits, calls: [
   var recent_costs: List<Span> = List.filled(15, 0), time_to_wake: Span = 0
   for call in calls {
     invariant governor.has(watched) and governor.workers[watched.index].limits == limits
-    invariant recent_costs == governor.workers[watched.index].traffic.wake_costs.samples()
+    invariant recent_costs == governor.workers[watched.index].wake_costs.samples()
     invariant match governor.workers[watched.index].phase {
       :asleep => is_asleep and due is none
       :gathering(batch) => is_asleep
@@ -212,9 +212,7 @@ pub fn an_idle_worker_stops_spinning(
   watched = governor.add_source(limits)
   var slowest: Span = 0, idle_since: Instant? = none, is_checking = false
   for call in calls {
-    invariant every cost in governor.workers[watched.index].traffic.wake_costs.samples() {
-      cost <= slowest
-    }
+    invariant every cost in governor.workers[watched.index].wake_costs.samples() { cost <= slowest }
 
     invariant governor.workers[watched.index].granted_until
       <= governor.workers[watched.index].granted_from + 5 * slowest

@@ -1,5 +1,4 @@
-// Learns one source's gaps and waking costs from what's reported of it.
-import ./tuning { Estimates }
+// Learns the gaps between events from the arrivals and polls that are reported.
 import ./units { Count, Instant, Span, longest_span }
 import ./window { Window }
 
@@ -9,7 +8,6 @@ const max_late_reports = 7
 
 pub type Traffic {
   gaps: Window,
-  pub readonly wake_costs: Window,
   last_arrival: Instant? = none,
   // The events that will share the next gap: those that came after the oldest of their report, and
   // those that were reported late.
@@ -22,20 +20,10 @@ pub type Traffic {
   // Only a few reports ever share a gap, so their total can't overflow.
   claim @untimed <= (@late_reports + 1) * (1 << 57)
 
-// Until it's measured, a source is taken to be quiet and free to wake, so nothing is held or spun.
-pub fn Traffic.new() -> Traffic {
-  Traffic { gaps: Window.new(longest_span), wake_costs: Window.new(0) }
-}
+// Until it's measured, traffic is taken to be quiet, so nothing is held or spun.
+pub fn Traffic.new() -> Traffic { Traffic { gaps: Window.new(longest_span) } }
 
-pub fn Traffic.estimates(self) -> Estimates {
-  Estimates {
-    typical_gap: @gaps.median(),
-    typical_wake_cost: @wake_costs.median(),
-    slowest_wake_cost: @wake_costs.longest(),
-  }
-}
-
-pub fn Traffic.note_wake_up(edit self, cost: Span) { @wake_costs.add(cost) }
+pub fn Traffic.typical_gap(self) -> Span { @gaps.median() }
 
 // `at` is when the oldest of the events arrived, so the rest came after it.
 pub fn Traffic.note_arrived(edit self, at: Instant, count: Count) {

@@ -2,8 +2,9 @@
 import ./allowance { Allowance }
 import ./spins { Spins }
 import ./traffic { Traffic }
-import ./tuning { Limits, Tuning, time_between_wake_ups, tune }
+import ./tuning { Estimates, Limits, Tuning, time_between_wake_ups, tune }
 import ./units { Count, Instant, Span, last_instant }
+import ./window { Window }
 
 // What a worker does after it has reported a poll.
 pub type WorkerAction =
@@ -42,7 +43,9 @@ pub data Batch { hold: Span, deadline: Instant, missing: Int where it >= 1 }
 
 pub type Worker {
   pub readonly limits: Limits,
-  pub traffic: Traffic,
+  pub readonly traffic: Traffic = Traffic.new(),
+  // Until they're measured, wake-ups are taken to be free, so nothing is held or spun.
+  pub readonly wake_costs: Window = Window.new(0),
   // A worker starts asleep. If it's really awake, that costs at most one needless wake-up,
   // where the opposite mistake would strand an event.
   pub readonly phase: Phase = :asleep,
@@ -56,9 +59,19 @@ pub type Worker {
   pub readonly woken_at: Instant? = none,
 }
 
-pub fn Worker.new(limits: Limits) -> Worker { Worker { limits, traffic: Traffic.new() } }
+pub fn Worker.new(limits: Limits) -> Worker { Worker { limits } }
 
-pub fn Worker.tuning(self) -> Tuning { tune(@traffic.estimates(), @limits) }
+pub fn Worker.estimates(self) -> Estimates {
+  Estimates {
+    typical_gap: @traffic.typical_gap(),
+    typical_wake_cost: @wake_costs.median(),
+    slowest_wake_cost: @wake_costs.longest(),
+  }
+}
+
+pub fn Worker.tuning(self) -> Tuning { tune(@estimates(), @limits) }
+
+pub fn Worker.woke(edit self, cost: Span) { @wake_costs.add(cost) }
 
 pub fn Worker.arrived(edit self, at: Instant, count: Count) -> WakerAction {
   @traffic.note_arrived(at, count)
@@ -86,7 +99,7 @@ pub fn Worker.arrived(edit self, at: Instant, count: Count) -> WakerAction {
 
 // Whether waking for an event `at` this time would take more than `waking_percent` of the time.
 fn Worker.comes_too_soon(self, at: Instant) -> Bool {
-  @woken_at is some(last) and at < last + time_between_wake_ups(@traffic.estimates(), @limits)
+  @woken_at is some(last) and at < last + time_between_wake_ups(@estimates(), @limits)
 }
 
 fn Worker.add_to_batch(edit self, batch: Batch, at: Instant, count: Count) -> WakerAction {
