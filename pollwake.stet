@@ -1,5 +1,6 @@
 // Decides, for each source of events, whether its worker should poll, be woken for a batch of
-// events, or be woken at once.
+// events, or be woken at once. A source either has a worker to itself, or is one of the members
+// that share a worker.
 //
 // The caller reports what happens, and each report returns what to do next. The package never reads
 // a clock, sleeps or wakes anything itself. All times are in nanoseconds.
@@ -8,16 +9,20 @@ pub module
 
 must only panic explicitly
 
+import idmap { Id, IdMap }
 import ./core/allowance { Allowance }
-import ./core/worker { Worker }
-import ./core/tuning
+import ./core/member { Member }
+import ./core/tuning { default_waking_percent }
 import ./core/units
+import ./core/worker { Worker }
 
 pub type Instant = units.Instant
 pub type Span = units.Span
 pub type Period = allowance.Period
 pub type Count = units.Count
+pub type Percent = tuning.Percent
 pub type Limits = tuning.Limits
+pub type MemberLimits = member.MemberLimits
 pub type Estimates = tuning.Estimates
 pub type Tuning = tuning.Tuning
 pub type Mode = tuning.Mode
@@ -27,24 +32,37 @@ pub type WakerAction = worker.WakerAction
 pub const microsecond = 1000
 pub const millisecond = 1_000_000
 
-// Stands for a source. Use it only with the Governor that it came from.
+// Stands for a source that has a worker to itself. Use an id only with the Governor that it came
+// from.
 pub type SourceId { internal readonly index: Size }
 SourceId is Equal
 
-// Governs any number of sources, each of which has one worker.
+// Stands for a worker that sources can share.
+pub type WorkerId { internal readonly index: Size }
+WorkerId is Equal
+
+// Stands for one of the sources that share a worker.
+pub type MemberId { pub readonly worker: WorkerId, internal readonly key: Id<Member> }
+MemberId is Equal
+
+// How many events a member gave in a round.
+pub data Found { member: MemberId, count: Size }
+
+// Governs any number of workers, and the sources that they serve.
 pub type Governor {
   internal readonly workers: List<Worker> = [],
+  internal readonly members: IdMap<Member> = IdMap.new(),
   internal readonly allowance: Allowance,
 }
   claim @allowance.accounts.size == @workers.size
 
-// Grants the sources at most `spin_allowance` of spinning between them in each `period`. The
+// Grants the workers at most `spin_allowance` of spinning between them in each `period`. The
 // allowance may be longer than the period, if several workers can spin at once.
 pub fn Governor.new(spin_allowance: Span, period: Period) -> Governor {
   Governor { allowance: Allowance.new(spin_allowance, period) }
 }
 
-// Adds a source, whose worker may start either asleep or polling.
+// Adds a source with a worker to itself, which may start either asleep or polling.
 pub fn Governor.add_source(edit self, limits: Limits) -> SourceId {
   claim @has(result) and not (old self).has(result)
 
@@ -53,7 +71,9 @@ pub fn Governor.add_source(edit self, limits: Limits) -> SourceId {
   SourceId { index: @workers.size - 1 }
 }
 
-pub fn Governor.has(self, id: SourceId) -> Bool { id.index < @workers.size }
+pub fn Governor.has(self, id: SourceId) -> Bool {
+  id.index < @workers.size and not @workers[id.index].is_shared
+}
 
 // Reports events that have been put where the worker's next poll will find them. Their delay is
 // counted from `at`, which is when the oldest of them arrived.
@@ -86,13 +106,7 @@ pub fn Governor.polled(edit self, id: SourceId, now: Instant, found: Size) -> Wo
   claim if result is :spin(deadline) { deadline > now }
   claim never allocates
 
-  edit polled = @workers[id.index]
-  if found > 0 {
-    polled.found_events(now, found)
-    return :poll_again
-  }
-
-  polled.found_nothing(now, edit @allowance, id.index)
+  @workers[id.index].polled(now, found, edit @allowance, id.index)
 }
 
 // Reports how long a wake-up took, from when it was ordered until the worker ran. This is only a
@@ -121,3 +135,100 @@ pub fn Governor.tuning(self, id: SourceId) -> Tuning {
 
 // Returns how much spinning can still be granted in the period that `now` is in.
 pub fn Governor.allowance_left(self, now: Instant) -> Span { @allowance.left_at(now) }
+
+// Adds a worker that sources can share, which may start either asleep or polling. It has one share
+// of the allowance, however many members it has. `waking_percent` is as in `Limits`.
+pub fn Governor.add_worker(
+  edit self,
+  waking_percent: Percent = default_waking_percent,
+) -> WorkerId {
+  claim @has_worker(result) and not (old self).has_worker(result)
+
+  @workers.push(Worker.new_shared(waking_percent))
+  @allowance.add_worker()
+  WorkerId { index: @workers.size - 1 }
+}
+
+pub fn Governor.has_worker(self, id: WorkerId) -> Bool {
+  id.index < @workers.size and @workers[id.index].is_shared
+}
+
+// Adds a source to a shared worker, at any time. The worker's next round has to poll it.
+pub fn Governor.add_member(edit self, id: WorkerId, limits: MemberLimits) -> MemberId {
+  require @has_worker(id)
+
+  MemberId { worker: id, key: @members.add(Member.new(id.index, limits)) }
+}
+
+// Reports a round, which is one poll of all a worker's members. Those that gave nothing may be left
+// out.
+pub fn Governor.worker_polled(
+  edit self,
+  id: WorkerId,
+  now: Instant,
+  round: [Found],
+) -> WorkerAction {
+  require @has_worker(id), round.all(found => found.member.worker == id)
+
+  claim (result is :poll_again) == round.any(found => found.count > 0)
+  claim if result is :spin(deadline) { deadline > now }
+  claim never allocates
+
+  total = total_of(round)
+  learn_from_round(edit @members, round, now, @workers[id.index].sleeps)
+  @workers[id.index].polled(now, total, edit @allowance, id.index)
+}
+
+fn total_of(round: [Found]) -> Size {
+  var total: Size = 0
+  for found in round {
+    total = Size.of(total + found.count) else panic("a round found more than 2^56 events")
+  }
+
+  total
+}
+
+fn learn_from_round(edit members: IdMap<Member>, round: [Found], now: Instant, sleeps: Int) {
+  for found in round {
+    if edit find(edit members, found.member) is some(listed) { listed.add_to_round(found.count) }
+  }
+
+  for found in round {
+    if edit find(edit members, found.member) is some(listed) { listed.finish_round(now, sleeps) }
+  }
+}
+
+// Another Governor's id may have the key of a member here. It mustn't move that one between
+// workers.
+fn find(members: IdMap<Member>, id: MemberId) -> edit Member? {
+  edit keyed = try members.get(id.key)
+  if keyed.worker == id.worker.index { keyed } else { none }
+}
+
+// Reports how long a shared worker's wake-up took, as `woke` does.
+pub fn Governor.worker_woke(edit self, id: WorkerId, cost: Span) {
+  require @has_worker(id)
+
+  claim never allocates
+
+  @workers[id.index].woke(cost)
+}
+
+// Returns what has been learned of a shared worker, from all its members' events together.
+pub fn Governor.worker_estimates(self, id: WorkerId) -> Estimates {
+  require @has_worker(id)
+
+  @workers[id.index].estimates()
+}
+
+// Returns what a shared worker's traffic calls for now, before any member's limits are applied.
+pub fn Governor.worker_mode(self, id: WorkerId) -> Mode {
+  require @has_worker(id)
+
+  @workers[id.index].tuning().mode()
+}
+
+// Returns what has been learned of a member's own gaps.
+pub fn Governor.typical_gap(self, id: MemberId) -> Span? {
+  (try find(@members, id)).traffic.typical_gap()
+}

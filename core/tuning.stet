@@ -1,6 +1,10 @@
 // Decides how long to spin and how many events to gather, from what's been learned of a source.
 import ./units { Span }
 
+pub type Percent = Int where 1 <= it <= 100
+
+pub const default_waking_percent = 10
+
 // What a source asks for.
 pub data Limits {
   // The longest that an event may be scheduled to wait, from its arrival until its worker runs.
@@ -9,7 +13,7 @@ pub data Limits {
   // and leave room for those that arrive while the worker is waking.
   max_batch: Int where it >= 1 = Int.max_value(),
   // Gathers enough events for wake-ups to take about this much of the time, if the limits allow.
-  waking_percent: Int where 1 <= it <= 100 = 10,
+  waking_percent: Percent = default_waking_percent,
 }
 
 // What's been learned of a source, from its recent arrivals and wake-ups.

@@ -2,8 +2,8 @@
 import ./allowance { Allowance }
 import ./spins { Spins }
 import ./traffic { Traffic }
-import ./tuning { Estimates, Limits, Tuning, time_between_wake_ups, tune }
-import ./units { Count, Instant, Span, last_instant }
+import ./tuning { Estimates, Limits, Percent, Tuning, time_between_wake_ups, tune }
+import ./units { Count, Instant, Span, last_instant, longest_span }
 import ./window { Window }
 
 // What a worker does after it has reported a poll.
@@ -42,6 +42,8 @@ pub type Phase =
 pub data Batch { hold: Span, deadline: Instant, missing: Int where it >= 1 }
 
 pub type Worker {
+  // Whether it serves members, and not one source that has it to itself.
+  pub readonly is_shared: Bool = false,
   pub readonly limits: Limits,
   pub readonly traffic: Traffic = Traffic.new(),
   // Until they're measured, wake-ups are taken to be free, so nothing is held or spun.
@@ -57,9 +59,16 @@ pub type Worker {
   pub readonly spins: Spins = Spins.new(),
   // The time that was given to the last call that was answered `:wake`.
   pub readonly woken_at: Instant? = none,
+  // How many times it has been told to sleep.
+  pub readonly sleeps: Int = 0,
 }
 
 pub fn Worker.new(limits: Limits) -> Worker { Worker { limits } }
+
+// A shared worker acts as that of one source with the loosest limits. Its members have their own.
+pub fn Worker.new_shared(waking_percent: Percent) -> Worker {
+  Worker { is_shared: true, limits: Limits { delay_limit: longest_span, waking_percent } }
+}
 
 pub fn Worker.estimates(self) -> Estimates {
   Estimates {
@@ -121,14 +130,28 @@ fn Worker.wake(edit self, at: Instant) -> WakerAction {
   :wake
 }
 
-pub fn Worker.found_events(edit self, now: Instant, count: Count) {
+// `account` is this worker's position in the allowance.
+pub fn Worker.polled(
+  edit self,
+  now: Instant,
+  found: Size,
+  edit allowance: Allowance,
+  account: Size,
+) -> WorkerAction {
+  require account < allowance.accounts.size
+
+  if found == 0 { return @found_nothing(now, edit allowance, account) }
+  @found_events(now, found)
+  :poll_again
+}
+
+fn Worker.found_events(edit self, now: Instant, count: Count) {
   @traffic.note_found(now, count)
   if @phase is :spinning(_) { @spins.add(:paid) }
   @phase = :awake
 }
 
-// `account` is this worker's position in the allowance.
-pub fn Worker.found_nothing(
+fn Worker.found_nothing(
   edit self,
   now: Instant,
   edit allowance: Allowance,
@@ -139,6 +162,7 @@ pub fn Worker.found_nothing(
   if @phase is :checking {
     @traffic.note_drained()
     @phase = :asleep
+    @sleeps += 1
     return :sleep
   }
 

@@ -1,0 +1,140 @@
+// Checks a worker that serves many sources. The helpers here take times in microseconds.
+import pollwake {
+  Estimates, Found, Governor, Limits, MemberId, MemberLimits, Percent, WorkerAction, WorkerId,
+}
+import sim
+import tasks
+
+const us = pollwake.microsecond
+const usual = MemberLimits { delay_limit: 200 * us }
+const tight = MemberLimits { delay_limit: 30 * us }
+
+// An event loop with three sources. B has a tight limit, and C a small batch.
+type Server { governor: Governor, worker: WorkerId, a: MemberId, b: MemberId, c: MemberId }
+
+fn Server.new(
+  a_limits: MemberLimits = usual,
+  b_limits: MemberLimits = tight,
+  allowance: Int = 10_000,
+  waking_percent: Percent? = none,
+) -> Server {
+  var governor = Governor.new(spin_allowance: allowance * us, period: 10_000 * us)
+  worker = if waking_percent is some(percent) {
+    governor.add_worker(percent)
+  } else {
+    governor.add_worker()
+  }
+
+  a = governor.add_member(worker, a_limits)
+  b = governor.add_member(worker, b_limits)
+  c = governor.add_member(worker, MemberLimits { ..usual, max_batch: 3 })
+  Server { governor, worker, a, b, c }
+}
+
+fn Server.add(edit self) -> MemberId { @governor.add_member(@worker, usual) }
+
+// Reports a round that found one event for each item.
+fn Server.round(edit self, now: Int, members: [MemberId] = []) -> WorkerAction {
+  @governor.worker_polled(@worker, now * us, members.map(member => Found { member, count: 1 }))
+}
+
+fn Server.woke(edit self, cost: Int) { @governor.worker_woke(@worker, cost * us) }
+
+// Reports wake-ups of 5 us, and then 32 rounds that find an event from A and B in turn.
+fn Server.train(edit self, gap: Int = 10) {
+  for _ in 0..15 { @woke(5) }
+  for n in 0..32 {
+    expect @round(n * gap, [if n % 2 == 0 { @a } else { @b }]) == :poll_again
+  }
+}
+
+// Reports empty rounds from `start` on, until the worker is asleep.
+fn Server.settle(edit self, start: Int) {
+  var now = start, action = @round(start)
+  while action is :spin(deadline) {
+    now = deadline / us
+    action = @round(now)
+  }
+
+  expect action == :last_check
+  expect @round(now) == :sleep
+}
+
+fn trained(a_limits: MemberLimits = usual, b_limits: MemberLimits = tight) -> Server {
+  var server = Server.new(a_limits, b_limits)
+  server.train()
+  server.settle(310)
+  server
+}
+
+test "a worker learns from all its sources together, and each source from its own events" {
+  Server { governor, worker, a, b, c } = trained()
+  expect governor.worker_estimates(worker)
+    == Estimates { typical_gap: 10 * us, typical_wake_cost: 5 * us, slowest_wake_cost: 5 * us }
+  expect governor.worker_mode(worker) == :gathered
+  expect governor.typical_gap(a) == 20 * us and governor.typical_gap(b) == 20 * us
+  expect governor.typical_gap(c) == 1 << 55
+}
+
+test "a worker's mode follows its own waking percent" {
+  var server = Server.new(waking_percent: 50)
+  server.train()
+  expect server.governor.worker_mode(server.worker) == :immediate
+}
+
+test "a round is one poll of its total, even if it lists a source twice" {
+  var server = Server.new()
+  for n in 0..=8 {
+    _ = server.round(n * 12, [server.a, server.b, server.a, server.a])
+  }
+
+  expect server.governor.worker_estimates(server.worker).typical_gap == 3 * us
+  expect server.governor.typical_gap(server.a) == 4 * us
+    and server.governor.typical_gap(server.b) == 12 * us
+}
+
+test "a round that lists only sources that gave nothing is empty" {
+  var server = Server.new()
+  nothing = [Found { member: server.a, count: 0 }, Found { member: server.b, count: 0 }]
+  expect server.governor.worker_polled(server.worker, 0, nothing) == :last_check
+  expect server.governor.worker_polled(server.worker, 0, nothing) == :sleep
+}
+
+test "a worker has the same share as a source that has its own, however many it serves" {
+  var server = Server.new(allowance: 8)
+  for _ in 0..1000 { _ = server.add() }
+  _ = server.governor.add_source(Limits { delay_limit: 200 * us })
+  server.train(gap: 1)
+
+  // Beyond its half, it can only borrow the little that has been released by now.
+  expect server.round(31) == :spin(35 * us + 12)
+}
+
+// Whether reporting this round panics.
+fn Server.rejects(self, round: [Found]) -> Bool {
+  sim.allow_panics(1)
+  tasks.isolated(() => {
+    var governor = copy @governor
+    _ = governor.worker_polled(@worker, 0, round)
+    false
+  }) catch _ {
+    true
+  }
+}
+
+test "a round can't list another worker's source, even with no events" {
+  var server = Server.new()
+  stranger = server.governor.add_member(server.governor.add_worker(), usual)
+  expect not server.rejects([Found { member: server.a, count: 1 }])
+  expect server.rejects([
+    Found { member: server.a, count: 1 },
+    Found { member: stranger, count: each(0, 1) },
+  ])
+}
+
+test "a round's total has the range of one poll's count" {
+  server = Server.new()
+  most = Found { member: server.a, count: 1 << 56 }
+  expect not server.rejects([most])
+  expect server.rejects([most, Found { member: server.b, count: 1 }])
+}
