@@ -22,7 +22,7 @@ pub type Period = allowance.Period
 pub type Count = units.Count
 pub type Percent = tuning.Percent
 pub type Limits = tuning.Limits
-pub type MemberLimits = member.MemberLimits
+pub type MemberLimits = tuning.MemberLimits
 pub type Estimates = tuning.Estimates
 pub type Tuning = tuning.Tuning
 pub type Mode = tuning.Mode
@@ -158,6 +158,34 @@ pub fn Governor.add_member(edit self, id: WorkerId, limits: MemberLimits) -> Mem
   require @has_worker(id)
 
   MemberId { worker: id, key: @members.add(Member.new(id.index, limits)) }
+}
+
+// Reports events for a member, as `arrived` does. The answer is about its worker, and that worker's
+// one timer.
+//
+// A new member's arrivals have to be reported from the start, including any events that it already
+// has, since a last check that was made before it joined still counts.
+pub fn Governor.member_arrived(
+  edit self,
+  id: MemberId,
+  at: Instant,
+  count: Count = 1,
+) -> WakerAction {
+  require @has_worker(id.worker)
+
+  claim never allocates
+
+  edit reported = find(edit @members, id) else panic("the member is another Governor's")
+  reported.arrived(edit @workers[id.worker.index], at, count)
+}
+
+// Reports that a shared worker's timer has fired, as `timer_fired` does.
+pub fn Governor.worker_timer_fired(edit self, id: WorkerId, now: Instant) -> WakerAction {
+  require @has_worker(id)
+
+  claim never allocates
+
+  @workers[id.index].timer_fired(now)
 }
 
 // Reports a round, which is one poll of all a worker's members. Those that gave nothing may be left

@@ -3,22 +3,46 @@
 // A worker can't visit its members when it falls asleep, since there may be very many. So it counts
 // its sleeps, and each member catches up when it's next reported.
 import ./traffic { Traffic }
+import ./tuning { MemberLimits, member_hold }
 import ./units { Count, Instant, Span }
+import ./worker { Batch, WakerAction, Worker }
 
-// What a member asks for. These mean the same as in `Limits`.
-pub data MemberLimits { delay_limit: Span, max_batch: Int where it >= 1 = Int.max_value() }
+// A member's part in its worker's batch. `missing` more of its events would fill its largest batch.
+pub data Part { hold: Span, missing: Int where it >= 1 }
 
 pub type Member {
   // Its worker's position in the Governor.
   pub readonly worker: Size,
   pub readonly limits: MemberLimits,
   pub readonly traffic: Traffic = Traffic.new(),
-  sleeps_seen: Int = 0,
+  pub readonly sleeps_seen: Int = 0,
+  // Its part in the batch of that sleep, if it had one.
+  pub readonly part: Part? = none,
   // What it gave in the round that's being reported, which may list it more than once.
   found_in_round: Size = 0,
 }
 
 pub fn Member.new(worker: Size, limits: MemberLimits) -> Member { Member { worker, limits } }
+
+pub fn Member.arrived(edit self, edit worker: Worker, at: Instant, count: Count) -> WakerAction {
+  @catch_up(worker.sleeps)
+  @traffic.note_arrived(at, count)
+
+  // The worker answers as if there were no limits. If it would gather, this member's are applied.
+  action = worker.arrived(at, count)
+  :gathering(batch) = worker.phase else return action
+  part = @part else @new_part(batch)
+  if count >= part.missing { return worker.limit_hold(at, 0) }
+  @part = Part { ..part, missing: part.missing - count }
+  worker.limit_hold(at, part.hold)
+}
+
+fn Member.new_part(self, batch: Batch) -> Part {
+  Part {
+    hold: member_hold(batch.estimates, @limits, @traffic.typical_gap()),
+    missing: @limits.max_batch,
+  }
+}
 
 pub fn Member.add_to_round(edit self, count: Size) {
   @found_in_round = Size.of(@found_in_round + count) else panic("the round's total is a Size")
@@ -31,7 +55,9 @@ pub fn Member.finish_round(edit self, now: Instant, sleeps: Int) {
   @traffic.note_found(now, count)
 }
 
-// A worker only sleeps when all its members' queues are empty.
+// If the worker has slept again, its last check emptied this member's queue, and its batch is over.
 fn Member.catch_up(edit self, sleeps: Int) {
-  if replace(edit @sleeps_seen, sleeps) != sleeps { @traffic.note_drained() }
+  if sleeps == @sleeps_seen { return }
+  @traffic.note_drained()
+  (@sleeps_seen, @part) = (sleeps, none)
 }

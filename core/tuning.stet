@@ -16,6 +16,9 @@ pub data Limits {
   waking_percent: Percent = default_waking_percent,
 }
 
+// What a source that shares a worker asks for. These mean the same as in `Limits`.
+pub data MemberLimits { delay_limit: Span, max_batch: Int where it >= 1 = Int.max_value() }
+
 // What's been learned of a source, from its recent arrivals and wake-ups.
 pub data Estimates { typical_gap: Span, typical_wake_cost: Span, slowest_wake_cost: Span }
 
@@ -53,6 +56,19 @@ pub fn tune(estimates: Estimates, limits: Limits) -> Tuning {
   // If a batch takes twice as long as expected, the traffic has probably stopped.
   time_to_fill = (batch - 1) * gap
   Tuning { spin, batch, hold: min(2 * time_to_fill, slack) }
+}
+
+// How long a member's own limits let its events be held, in a batch that began with its worker's
+// `estimates`. The batch's own hold applies too.
+pub fn member_hold(estimates: Estimates, limits: MemberLimits, own_gap: Span) -> Span {
+  claim result == 0 or result + estimates.slowest_wake_cost <= limits.delay_limit
+
+  // Any member's event can join this one, so it's the worker's gap that decides if holding gains.
+  slack = limits.delay_limit - estimates.slowest_wake_cost
+  if max(estimates.typical_gap, 1) > slack { return 0 }
+
+  time_to_fill = i128(limits.max_batch - 1) * max(own_gap, 1)
+  Int(min(2 * time_to_fill, slack))
 }
 
 // Wake-ups that are this far apart take `waking_percent` of the time.

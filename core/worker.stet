@@ -38,8 +38,8 @@ pub type Phase =
   // The worker is asleep, and events are waiting for it.
   | gathering(Batch)
 
-// A batch keeps the tuning that it began with.
-pub data Batch { hold: Span, deadline: Instant, missing: Int where it >= 1 }
+// A batch keeps the estimates and the tuning that it began with.
+pub data Batch { estimates: Estimates, hold: Span, deadline: Instant, missing: Int where it >= 1 }
 
 pub type Worker {
   // Whether it serves members, and not one source that has it to itself.
@@ -59,7 +59,7 @@ pub type Worker {
   pub readonly spins: Spins = Spins.new(),
   // The time that was given to the last call that was answered `:wake`.
   pub readonly woken_at: Instant? = none,
-  // How many times it has been told to sleep.
+  // How many times it has been told to sleep. Each sleep has at most one batch.
   pub readonly sleeps: Int = 0,
 }
 
@@ -100,7 +100,7 @@ pub fn Worker.arrived(edit self, at: Instant, count: Count) -> WakerAction {
       }
 
       deadline = min(at + hold, last_instant)
-      @add_to_batch(Batch { hold, deadline, missing: batch }, at, count)
+      @add_to_batch(Batch { estimates: @estimates(), hold, deadline, missing: batch }, at, count)
     }
     :gathering(batch) => @add_to_batch(batch, at, count)
   }
@@ -116,6 +116,15 @@ fn Worker.add_to_batch(edit self, batch: Batch, at: Instant, count: Count) -> Wa
   deadline = min(batch.deadline, at + batch.hold)
   if count >= batch.missing or at >= deadline { return @wake(at) }
   @phase = :gathering(Batch { ..batch, deadline, missing: batch.missing - count })
+  :gather(deadline)
+}
+
+// Brings the batch's deadline forward, if an event that it has just taken can't be held that long.
+pub fn Worker.limit_hold(edit self, at: Instant, hold: Span) -> WakerAction {
+  :gathering(batch) = @phase else panic("only a batch has a deadline")
+  deadline = min(batch.deadline, at + hold)
+  if at >= deadline { return @wake(at) }
+  @phase = :gathering(Batch { ..batch, deadline })
   :gather(deadline)
 }
 

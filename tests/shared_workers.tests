@@ -1,6 +1,7 @@
 // Checks a worker that serves many sources. The helpers here take times in microseconds.
 import pollwake {
-  Estimates, Found, Governor, Limits, MemberId, MemberLimits, Percent, WorkerAction, WorkerId,
+  Estimates, Found, Governor, Limits, MemberId, MemberLimits, Percent, WakerAction, WorkerAction,
+  WorkerId,
 }
 import sim
 import tasks
@@ -37,6 +38,16 @@ fn Server.add(edit self) -> MemberId { @governor.add_member(@worker, usual) }
 fn Server.round(edit self, now: Int, members: [MemberId] = []) -> WorkerAction {
   @governor.worker_polled(@worker, now * us, members.map(member => Found { member, count: 1 }))
 }
+
+fn Server.arrive(edit self, member: MemberId, at: Int, count: Int = 1) -> WakerAction {
+  @governor.member_arrived(member, at * us, count)
+}
+
+fn Server.timer(edit self, now: Int) -> WakerAction {
+  @governor.worker_timer_fired(@worker, now * us)
+}
+
+fn until(deadline: Int) -> WakerAction { :gather(deadline * us) }
 
 fn Server.woke(edit self, cost: Int) { @governor.worker_woke(@worker, cost * us) }
 
@@ -108,6 +119,115 @@ test "a worker has the same share as a source that has its own, however many it 
 
   // Beyond its half, it can only borrow the little that has been released by now.
   expect server.round(31) == :spin(35 * us + 12)
+}
+
+test "a batch is due at the earliest of its events' deadlines" {
+  var server = trained()
+  expect server.arrive(server.a, 1000) == until(1080)
+  expect server.arrive(server.b, 1010) == until(1035)
+  expect server.arrive(server.a, 1020) == until(1035)
+  expect server.timer(1034) == until(1035)
+  expect server.timer(1035) == :wake
+  expect server.arrive(server.c, 1036) == :nothing
+}
+
+test "an event isn't held if the worker's gap exceeds its source's slack" {
+  (limit, answer) = each((15, until(1020)), (14, WakerAction.wake))
+  var server = trained(b_limits: MemberLimits { delay_limit: limit * us })
+  expect server.arrive(server.a, 1000) == until(1080)
+  expect server.arrive(server.b, 1010) == answer
+}
+
+test "all the sources' events fill one batch" {
+  var server = trained()
+  for n, member in [server.a, server.c, server.a, server.c] {
+    expect server.arrive(member, 1000 + n) == until(1080)
+  }
+
+  expect server.arrive(server.a, 1004) == :wake
+}
+
+test "a source's own largest batch wakes the worker, and starts afresh with each batch" {
+  var server = trained()
+  for start in [1000, 2000] {
+    expect server.arrive(server.c, start) == until(start + 80)
+    expect server.arrive(server.c, start + 1) == until(start + 80)
+    expect server.arrive(server.c, start + 2) == :wake
+    expect server.round(start + 7, [server.c, server.c, server.c]) == :poll_again
+    server.settle(start + 7)
+  }
+}
+
+test "a source is held for at most twice the time that its largest batch should take to fill" {
+  var server = trained(a_limits: MemberLimits { ..usual, max_batch: 2 })
+  expect server.arrive(server.a, 1000) == until(1040)
+}
+
+test "a batch keeps the wake-up costs that it began with, for sources that join it later" {
+  var server = trained()
+  expect server.arrive(server.a, 1000) == until(1080)
+  server.woke(20)
+  expect server.arrive(server.b, 1010) == until(1035)
+}
+
+test "a cost that's reported before a batch begins counts for all its sources" {
+  var server = trained()
+  server.woke(20)
+  expect server.arrive(server.a, 1000) == until(1080)
+  expect server.arrive(server.b, 1010) == until(1020)
+}
+
+test "an event that's reported late is held from its own time" {
+  var server = trained()
+  expect server.arrive(server.a, 1000) == until(1080)
+  expect server.arrive(server.b, 990) == until(1015)
+}
+
+test "an arrival on a source that has just joined cancels the last check" {
+  var server = Server.new()
+  server.train()
+  expect server.round(310) == :last_check
+  d = server.add()
+  expect server.arrive(d, 311) == :nothing
+  expect server.round(312) == :last_check
+  expect server.round(313, [d]) == :poll_again
+  expect server.round(314) == :last_check
+  expect server.round(315) == :sleep
+}
+
+test "a source that joins during the last check doesn't cancel it, and can wake the worker" {
+  var server = Server.new()
+  expect server.round(0) == :last_check
+  d = server.add()
+  expect server.round(1) == :sleep
+  expect server.arrive(d, 2) == :wake
+}
+
+test "a worker with many idle sources spins, and is woken at once unless it was refused" {
+  (allowance, answer) = each((10_000, WakerAction.wake), (5, until(125)))
+  var server = Server.new(allowance: allowance)
+  for _ in 0..1000 { _ = server.add() }
+  server.train(gap: 1)
+  expect server.round(31) == :spin(36 * us)
+  expect server.round(33, [server.a]) == :poll_again
+  server.settle(33)
+  expect server.arrive(server.b, 100) == answer
+}
+
+test "a source's late reports don't hide its events after the worker's next sleep" {
+  var server = Server.new()
+  expect server.round(0, List.filled(100, server.a)) == :poll_again
+  expect server.arrive(server.a, 0, count: 100) == :nothing
+  server.settle(0)
+  for n in 1..=8 { _ = server.round(n, [server.a]) }
+  expect server.governor.typical_gap(server.a) == us
+}
+
+test "a source's longest limit and largest batch don't overflow, even as the clock ends" {
+  var server = trained()
+  d = server.governor.add_member(server.worker, MemberLimits { delay_limit: 1 << 55 })
+  expect server.governor.member_arrived(d, (1 << 62) - 1) == :gather(1 << 62)
+  expect server.governor.member_arrived(d, 1 << 62, count: each(1, 1 << 56)) == :wake
 }
 
 // Whether reporting this round panics.
