@@ -157,11 +157,22 @@ pub fn Governor.has_worker(self, id: WorkerId) -> Bool {
 pub fn Governor.add_member(edit self, id: WorkerId, limits: MemberLimits) -> MemberId {
   require @has_worker(id)
 
+  claim @is_open(result) and not (old self).is_open(result) and result.worker == id
+
   MemberId { worker: id, key: @members.add(Member.new(id.index, limits)) }
 }
 
+// Closes a member, if it's still open. Events that were already reported for it stay in the batch.
+pub fn Governor.close(edit self, id: MemberId) {
+  claim not @is_open(id)
+
+  if @is_open(id) { _ = @members.remove(id.key) }
+}
+
+pub fn Governor.is_open(self, id: MemberId) -> Bool { find(@members, id) is not none }
+
 // Reports events for a member, as `arrived` does. The answer is about its worker, and that worker's
-// one timer.
+// one timer. For a closed member it's `:nothing`.
 //
 // A new member's arrivals have to be reported from the start, including any events that it already
 // has, since a last check that was made before it joined still counts.
@@ -173,9 +184,10 @@ pub fn Governor.member_arrived(
 ) -> WakerAction {
   require @has_worker(id.worker)
 
+  claim if not (old self).is_open(id) { result is :nothing and identical(self, old self) }
   claim never allocates
 
-  edit reported = find(edit @members, id) else panic("the member is another Governor's")
+  edit reported = find(edit @members, id) else return :nothing
   reported.arrived(edit @workers[id.worker.index], at, count)
 }
 
@@ -189,7 +201,7 @@ pub fn Governor.worker_timer_fired(edit self, id: WorkerId, now: Instant) -> Wak
 }
 
 // Reports a round, which is one poll of all a worker's members. Those that gave nothing may be left
-// out.
+// out. A closed member may be listed, and its events count for the worker.
 pub fn Governor.worker_polled(
   edit self,
   id: WorkerId,
@@ -226,8 +238,8 @@ fn learn_from_round(edit members: IdMap<Member>, round: [Found], now: Instant, s
   }
 }
 
-// Another Governor's id may have the key of a member here. It mustn't move that one between
-// workers.
+// Returns the member, unless it's closed. Another Governor's id may have the key of a member here,
+// so the worker has to match too.
 fn find(members: IdMap<Member>, id: MemberId) -> edit Member? {
   edit keyed = try members.get(id.key)
   if keyed.worker == id.worker.index { keyed } else { none }
@@ -256,7 +268,7 @@ pub fn Governor.worker_mode(self, id: WorkerId) -> Mode {
   @workers[id.index].tuning().mode()
 }
 
-// Returns what has been learned of a member's own gaps.
+// Returns what has been learned of a member's own gaps, or none if it's closed.
 pub fn Governor.typical_gap(self, id: MemberId) -> Span? {
   (try find(@members, id)).traffic.typical_gap()
 }

@@ -230,6 +230,61 @@ test "a source's longest limit and largest batch don't overflow, even as the clo
   expect server.governor.member_arrived(d, 1 << 62, count: each(1, 1 << 56)) == :wake
 }
 
+test "a batch keeps its deadline and count when a source closes, and ignores its later arrivals" {
+  var server = trained()
+  expect server.arrive(server.a, 1000) == until(1080)
+  expect server.arrive(server.b, 1010) == until(1035)
+  server.governor.close(server.b)
+  d = server.add()
+  expect server.arrive(server.b, 1011, count: 5) == :nothing
+  expect server.arrive(d, 1012) == until(1035)
+  expect server.arrive(d, 1013) == until(1035)
+  expect server.arrive(d, 1014) == :wake
+  expect server.round(1019, [server.b]) == :poll_again
+}
+
+test "an arrival for a closed source doesn't cancel the last check" {
+  var server = Server.new()
+  server.governor.close(server.a)
+  expect server.round(0) == :last_check
+  expect server.arrive(server.a, 0) == :nothing
+  expect server.round(0) == :sleep
+}
+
+test "a closed source's id doesn't stand for the one that takes its place" {
+  var server = Server.new()
+  server.governor.close(server.a)
+  d = server.add()
+  server.governor.close(server.a)
+  for n in 0..=8 { _ = server.round(n, [server.a]) }
+  expect d != server.a and server.governor.is_open(d) and not server.governor.is_open(server.a)
+  expect server.governor.worker_estimates(server.worker).typical_gap == us
+  expect server.governor.typical_gap(d) == 1 << 55 and server.governor.typical_gap(server.a) is none
+}
+
+test "adding and closing a source a million times takes no more memory" {
+  set_time_limit(120s)
+  var server = trained()
+  server.governor.close(server.add())
+  allocated = sim.bytes_allocated(() => {
+    for _ in 0..1_000_000 { server.governor.close(server.add()) }
+  })
+
+  expect allocated == 0
+}
+
+test "one worker's sources reuse the memory that another's have left" {
+  var server = Server.new()
+  other = server.governor.add_worker()
+  var members = List.filled_by(1000, _ => server.add())
+  for member in members { server.governor.close(member) }
+  allocated = sim.bytes_allocated(() => {
+    for edit member in members { member = server.governor.add_member(other, usual) }
+  })
+
+  expect allocated == 0
+}
+
 // Whether reporting this round panics.
 fn Server.rejects(self, round: [Found]) -> Bool {
   sim.allow_panics(1)
@@ -242,9 +297,10 @@ fn Server.rejects(self, round: [Found]) -> Bool {
   }
 }
 
-test "a round can't list another worker's source, even with no events" {
+test "a round can't list another worker's source, even if it's closed or gave nothing" {
   var server = Server.new()
   stranger = server.governor.add_member(server.governor.add_worker(), usual)
+  if each(false, true) { server.governor.close(stranger) }
   expect not server.rejects([Found { member: server.a, count: 1 }])
   expect server.rejects([
     Found { member: server.a, count: 1 },
