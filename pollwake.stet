@@ -201,27 +201,30 @@ pub fn Governor.worker_timer_fired(edit self, id: WorkerId, now: Instant) -> Wak
 }
 
 // Reports a round, which is one poll of all a worker's members. Those that gave nothing may be left
-// out. A closed member may be listed, and its events count for the worker.
+// out. A closed member may be listed, and its events count for the worker. Listing another worker's
+// member panics.
 pub fn Governor.worker_polled(
   edit self,
   id: WorkerId,
   now: Instant,
   round: [Found],
 ) -> WorkerAction {
-  require @has_worker(id), round.all(found => found.member.worker == id)
+  require @has_worker(id)
 
   claim (result is :poll_again) == round.any(found => found.count > 0)
   claim if result is :spin(deadline) { deadline > now }
   claim never allocates
 
-  total = total_of(round)
+  total = total_of(id, round)
   learn_from_round(edit @members, round, now, @workers[id.index].sleeps)
   @workers[id.index].polled(now, total, edit @allowance, id.index)
 }
 
-fn total_of(round: [Found]) -> Size {
+// This checks the round too. A `require` would do that in a loop of its own, and warn every caller.
+fn total_of(worker: WorkerId, round: [Found]) -> Size {
   var total: Size = 0
   for found in round {
+    if found.member.worker != worker { panic("a round lists another worker's source") }
     total = Size.of(total + found.count) else panic("a round found more than 2^56 events")
   }
 
