@@ -55,6 +55,11 @@ pub type Governor {
   internal readonly allowance: Allowance,
 }
   claim @allowance.accounts.size == @workers.size
+  claim every key: Id<Member> {
+    if @members.get(key) is some(open) {
+      open.worker < @workers.size and open.fits(@workers[open.worker])
+    }
+  }
 
 // Grants the workers at most `spin_allowance` of spinning between them in each `period`. The
 // allowance may be longer than the period, if several workers can spin at once.
@@ -216,12 +221,15 @@ pub fn Governor.worker_polled(
   claim never allocates
 
   total = total_of(id, round)
-  learn_from_round(edit @members, round, now, @workers[id.index].sleeps)
+  learn_from_round(edit @members, id, round, now, @workers[id.index].sleeps)
   @workers[id.index].polled(now, total, edit @allowance, id.index)
 }
 
 // This checks the round too. A `require` would do that in a loop of its own, and warn every caller.
 fn total_of(worker: WorkerId, round: [Found]) -> Size {
+  claim (result > 0) == round.any(found => found.count > 0)
+  claim every found in round { found.member.worker == worker }
+
   var total: Size = 0
   for found in round {
     if found.member.worker != worker { panic("a round lists another worker's source") }
@@ -231,13 +239,47 @@ fn total_of(worker: WorkerId, round: [Found]) -> Size {
   total
 }
 
-fn learn_from_round(edit members: IdMap<Member>, round: [Found], now: Instant, sleeps: Int) {
+fn learn_from_round(
+  edit members: IdMap<Member>,
+  worker: WorkerId,
+  round: [Found],
+  now: Instant,
+  sleeps: Int,
+) {
+  proved require every found in round { found.member.worker == worker }
+
+  claim only_learned(old members, members, worker, sleeps)
+
   for found in round {
+    invariant only_learned(old members, members, worker, sleeps)
+
     if edit find(edit members, found.member) is some(listed) { listed.add_to_round(found.count) }
   }
 
   for found in round {
+    invariant only_learned(old members, members, worker, sleeps)
+
     if edit find(edit members, found.member) is some(listed) { listed.finish_round(now, sleeps) }
+  }
+}
+
+// All the members are still there with their limits. At most, this worker's have caught up with it.
+spec fn only_learned(
+  before: IdMap<Member>,
+  after: IdMap<Member>,
+  worker: WorkerId,
+  sleeps: Int,
+) -> Bool {
+  every key: Id<Member> {
+    match (before.get(key), after.get(key)) {
+      (none, none) => true
+      (some(was), some(now)) => now.worker == was.worker
+        and now.limits == was.limits
+        and now.part_in(now.sleeps_seen) == was.part_in(now.sleeps_seen)
+        and (now.sleeps_seen == was.sleeps_seen
+          or (now.worker == worker.index and now.sleeps_seen == sleeps))
+      else => false
+    }
   }
 }
 

@@ -61,3 +61,15 @@ fn Member.catch_up(edit self, sleeps: Int) {
   @traffic.note_drained()
   (@sleeps_seen, @part) = (sleeps, none)
 }
+
+// A part is only ever in the batch of its worker's present sleep, or of an earlier one.
+pub spec fn Member.fits(self, worker: Worker) -> Bool {
+  @part is none
+    or @sleeps_seen < worker.sleeps
+    or (@sleeps_seen == worker.sleeps and worker.phase is not :asleep)
+}
+
+// Its part in the batch of this sleep.
+pub spec fn Member.part_in(self, sleeps: Int) -> Part? {
+  if @sleeps_seen == sleeps { @part } else { none }
+}

@@ -1,4 +1,4 @@
-// The `:spin` answers stay within the allowance, and respect each source's share of it.
+// The `:spin` answers stay within the allowance, and respect each worker's share of it.
 part of proved
 
 // The stretch of the clock that a worker was last told to spin through.
@@ -46,14 +46,15 @@ pub fn spinning_stays_within_allowance(
       granted + governor.allowance.left == allowance
     }
 
-    :polled(id, now, found) = call else {
+    :polled(poll, now) = call else {
       make_call(edit governor, call)
-      if call is :add_source(_) { spins.push(Stretch {}) }
+      if call is :add_worker(_) { spins.push(Stretch {}) }
       continue
     }
 
-    if governor.has(id) and governor.polled(id, now, found) is :spin(until) {
-      from = spins[id.index].note_spin(now, until)
+    id = poll.worker()
+    if has(governor, id) and polled(edit governor, poll, now) is :spin(until) {
+      from = spins[id.index()].note_spin(now, until)
       spec latest_end = governor.allowance.period_end
 
       // Any new time lies in the latest period, and periods don't overlap.
@@ -74,39 +75,35 @@ type Ledger {
   period: Period,
   period_end: Int = 0,
   left: Int = 0,
-  // These have an item for each source.
+  // These have an item for each worker.
   spins: List<Stretch> = [],
   unused_shares: List<Int> = [],
 }
 
 // Makes a call that isn't a poll.
 fn Ledger.pass_on(edit self, edit governor: Governor, call: Call) {
-  proved require @agrees_with(governor) and call is not :polled(_, _, _)
+  proved require @agrees_with(governor) and call is not :polled(_, _)
 
   claim @agrees_with(governor)
+  claim every worker: AnyWorker { stays_idle(old governor, governor, worker, call) }
 
   make_call(edit governor, call)
-  if call is :add_source(_) {
+  if call is :add_worker(_) {
     @spins.push(Stretch {})
     @unused_shares.push(0)
   }
 }
 
-// Reports a poll, and charges the source for any new time that the answer grants.
-fn Ledger.poll(
-  edit self,
-  edit governor: Governor,
-  id: SourceId,
-  now: Instant,
-  found: Size,
-) -> WorkerAction {
-  proved require @agrees_with(governor) and governor.has(id)
+// Reports a poll, and charges the worker for any new time that the answer grants.
+fn Ledger.poll(edit self, edit governor: Governor, poll: Poll, now: Instant) -> WorkerAction {
+  proved require @agrees_with(governor) and has(governor, poll.worker())
 
   claim @agrees_with(governor)
 
-  action = governor.polled(id, now, found)
+  id = poll.worker()
+  action = polled(edit governor, poll, now)
   :spin(until) = action else return action
-  granted = until - @spins[id.index].note_spin(now, until)
+  granted = until - @spins[id.index()].note_spin(now, until)
   if granted == 0 { return action }
   if now >= @period_end {
     @period_end = (now / @period + 1) * @period
@@ -114,7 +111,7 @@ fn Ledger.poll(
     @unused_shares = List.filled(@spins.size, @allowance / @spins.size)
   }
 
-  @unused_shares[id.index] = max(@unused_shares[id.index] - granted, 0)
+  @unused_shares[id.index()] = max(@unused_shares[id.index()] - granted, 0)
   @left -= granted
   action
 }
@@ -131,12 +128,12 @@ spec fn Ledger.agrees_with(self, governor: Governor) -> Bool {
     and every index, unused in @unused_shares { governor.allowance.unused_share(index) == unused }
 }
 
-// What's left of a source's equal share, in the period of a poll at `now`.
-fn Ledger.share_at(self, id: SourceId, now: Instant) -> Int {
-  if now < @period_end { @unused_shares[id.index] } else { @allowance / @spins.size }
+// What's left of a worker's equal share, in the period of a poll at `now`.
+fn Ledger.share_at(self, id: AnyWorker, now: Instant) -> Int {
+  if now < @period_end { @unused_shares[id.index()] } else { @allowance / @spins.size }
 }
 
-// A source that's granted more than its equal share of a period leaves the others their unused
+// A worker that's granted more than its equal share of a period leaves the others their unused
 // shares, in proportion to how much of the period remains.
 pub fn borrowing_leaves_time_for_the_others(
   allowance: Span,
@@ -152,14 +149,15 @@ pub fn borrowing_leaves_time_for_the_others(
   for call in calls {
     invariant ledger.agrees_with(governor) and ledger.period == period
 
-    :polled(id, now, found) = call else {
+    :polled(poll, now) = call else {
       ledger.pass_on(edit governor, call)
       continue
     }
 
-    if not governor.has(id) { continue }
-    share_ends = ledger.spins[id.index].new_time_from(now) + ledger.share_at(id, now)
-    if ledger.poll(edit governor, id, now, found) is :spin(until) and until > share_ends {
+    id = poll.worker()
+    if not has(governor, id) { continue }
+    share_ends = ledger.spins[id.index()].new_time_from(now) + ledger.share_at(id, now)
+    if ledger.poll(edit governor, poll, now) is :spin(until) and until > share_ends {
       proof unused_shares_add_up(governor.allowance, ledger.unused_shares)
       prove governor.allowance.left * governor.allowance.period
         >= governor.allowance.unused_shares * (governor.allowance.period_end - now)
@@ -174,10 +172,10 @@ pub fn borrowing_leaves_time_for_the_others(
 // A worker whose spin isn't over is granted the rest of it, as far as its equal share, the period
 // and what's left of the allowance go. That leaves out a poll that's timed before the latest
 // period.
-pub fn a_source_gets_its_share(
+pub fn a_worker_gets_its_share(
   allowance: Span,
   period: Period,
-  watched: SourceId,
+  watched: AnyWorker,
   calls: [Call],
 ) -> Bool {
   require allowance > 0
@@ -190,32 +188,33 @@ pub fn a_source_gets_its_share(
     invariant ledger.agrees_with(governor)
       and ledger.period == period
       and ledger.allowance == allowance
-    invariant match if governor.has(watched) {
-      governor.workers[watched.index].phase
-    } else {
-      :asleep
-    } {
-      :spinning(since) => spinning_since == since and not is_checking
-      :checking => spinning_since is none and is_checking
+    invariant match idle_phase(governor, watched) {
+      some(:spinning(since)) => spinning_since == since and not is_checking
+      some(:checking) => spinning_since is none and is_checking
       else => spinning_since is none and not is_checking
     }
 
-    :polled(id, now, found) = call else {
+    :polled(poll, now) = call else {
       ledger.pass_on(edit governor, call)
-      if call is :arrived(id, _, _) and id == watched { is_checking = false }
+      if call is :arrived(source, _, _) and source.is_served_by(governor, watched) {
+        is_checking = false
+      }
+
       continue
     }
 
-    if not governor.has(id) { continue }
+    id = poll.worker()
+    if not has(governor, id) { continue }
     if id != watched {
-      _ = ledger.poll(edit governor, id, now, found)
+      _ = ledger.poll(edit governor, poll, now)
       continue
     }
 
     since: Instant = min(spinning_since else now, now)
-    is_asking = found == 0 and not is_checking and ledger.spins[id.index].new_time_from(now) == now
-    owed_until = min(since + governor.tuning(id).spin, now + ledger.owed_at(id, now))
-    action = ledger.poll(edit governor, id, now, found)
+    is_asking =
+      poll.is_empty() and not is_checking and ledger.spins[id.index()].new_time_from(now) == now
+    owed_until = min(since + spin_time(governor, id), now + ledger.owed_at(id, now))
+    action = ledger.poll(edit governor, poll, now)
     spins_until = if action is :spin(until) { until } else { now }
     if is_asking and spins_until < min(owed_until, last_instant) { return false }
     spinning_since = if action is :spin(_) { since } else { none }
@@ -225,8 +224,8 @@ pub fn a_source_gets_its_share(
   true
 }
 
-// The most that a source can count on being granted at `now`.
-fn Ledger.owed_at(self, id: SourceId, now: Instant) -> Int {
+// The most that a worker can count on being granted at `now`.
+fn Ledger.owed_at(self, id: AnyWorker, now: Instant) -> Int {
   if now < @period_end - @period { return 0 }
   if now < @period_end {
     return min(@share_at(id, now), min(@left, @period_end - now))

@@ -1,31 +1,47 @@
-// No event is stranded, however the threads around a source interleave.
+// No event is stranded, however the threads around a source interleave. Each promise watches one
+// source's queue. If its worker is shared, it may join at any time, and other members may arrive,
+// join and close.
 part of proved
 
 // One step of the threads around a source. Touching the queue and reporting it are separate steps,
 // so anything can happen between them.
 pub type Step =
+  | join(MemberLimits)
   | push_event
   | report_arrival(Instant)
   | fire_timer(Instant)
   // Takes at most this many events. If the worker was asleep, it has woken for some other reason.
   | poll(Count)
-  | report_poll(Instant)
+  | report_poll(Poll, Instant)
   | report_cost(Span)
-  | call_for_another_source(Call)
+  | report_for_another_member(MemberId, Instant, Count)
+  | other_call(Call)
 
 type Activity = asleep | about_to_poll | about_to_report(Size)
+
+// A round may have found anything on the other members, but it isn't empty if this one gave events.
+fn Poll.can_report(self, worker: AnyWorker, found: Size) -> Bool {
+  @worker() == worker and (found == 0 or not @is_empty())
+}
+
+// The other steps make the worker's reports, and the watched source stays open.
+fn Call.leaves_alone(self, worker: AnyWorker, watched: Source?) -> Bool {
+  if self is :close(id) { watched != Source.member(id) } else { not @is_report_for(worker) }
+}
 
 // However the threads interleave, a worker never sleeps beside a queued event unless an arrival is
 // about to be reported or a timer is set. That holds even though this caller stops reporting
 // arrivals whenever it's allowed to.
-pub fn no_event_is_stranded(edit governor: Governor, limits: Limits, steps: [Step]) -> Bool {
+pub fn no_event_is_stranded(edit governor: Governor, kind: NewWorker, steps: [Step]) -> Bool {
   claim result
 
-  id = governor.add_source(limits)
+  id = add_worker(edit governor, kind)
+  var watched: Source? = none
   var worker = Activity.asleep, queued = 0, unreported = 0, is_reporting = true, has_timer = false
   for step in steps {
-    invariant governor.has(id) and queued >= 0 and unreported >= 0
-    invariant match governor.workers[id.index].phase {
+    invariant has(governor, id) and queued >= 0 and unreported >= 0
+    invariant if watched is some(source) { source.is_served_by(governor, id) }
+    invariant match governor.workers[id.index()].phase {
       :awake | :spinning(_) => worker is not :asleep
       :checking => is_reporting
         and worker is not :asleep
@@ -36,27 +52,33 @@ pub fn no_event_is_stranded(edit governor: Governor, limits: Limits, steps: [Ste
 
     var answer: WakerAction? = none
     match step {
+      :join(limits) => if watched is none { watched = join(edit governor, id, limits) }
       :push_event => {
         queued += 1
         if is_reporting { unreported += 1 }
       }
-      :report_arrival(at) => if unreported > 0 {
+      :report_arrival(at) => if unreported > 0 and watched is some(source) {
         unreported -= 1
-        answer = governor.arrived(id, at)
+        answer = arrived(edit governor, source, at, 1)
       }
-      :fire_timer(now) => answer = governor.timer_fired(id, now)
+      :fire_timer(now) => answer = timer_fired(edit governor, id, now)
       :poll(most) => if worker is not :about_to_report(_) {
         found = min(queued, most)
         queued -= found
         worker = :about_to_report(found)
       }
-      :report_poll(now) => if worker is :about_to_report(found) {
-        action = governor.polled(id, now, found)
+      :report_poll(poll, now) => if worker is :about_to_report(found)
+          and poll.can_report(id, found) {
+        action = polled(edit governor, poll, now)
         if action is not :sleep { is_reporting = action is :last_check }
         worker = if action is :sleep { :asleep } else { :about_to_poll }
       }
-      :report_cost(cost) => governor.woke(id, cost)
-      :call_for_another_source(call) => if not call.is_for(id) { make_call(edit governor, call) }
+      :report_cost(cost) => woke(edit governor, id, cost)
+      :report_for_another_member(member, at, count) => if Source.member(member)
+          .is_served_by(governor, id) {
+        answer = governor.member_arrived(member, at, count)
+      }
+      :other_call(call) => if call.leaves_alone(id, watched) { make_call(edit governor, call) }
     }
 
     action = answer else continue
@@ -71,6 +93,7 @@ pub fn no_event_is_stranded(edit governor: Governor, limits: Limits, steps: [Ste
 // One step of threads that hold the governor's lock only to report. Obeying an answer is then a
 // step of its own, and any number of senders and timers can be about to obey one.
 pub type LateStep =
+  | join(MemberLimits)
   | push_events(Count)
   | report_arrivals(Instant, Count)
   // A sender sees that arrivals aren't being reported, some time after it queued an event.
@@ -81,12 +104,13 @@ pub type LateStep =
   // Obeys any one of the answers that senders and timers have been given, by its position.
   | obey_as_waker(Size)
   | poll(Count)
-  | report_poll(Instant)
+  | report_poll(Poll, Instant)
   | obey_as_worker
   // The worker wakes, with or without a reason, and uses up any wake-up that was remembered.
   | wake_up
   | report_cost(Span)
-  | call_for_another_source(Call)
+  | report_for_another_member(MemberId, Instant, Count)
+  | other_call(Call)
 
 type LateActivity = asleep | about_to_poll | about_to_report(Size) | about_to_obey(WorkerAction)
 
@@ -95,18 +119,20 @@ type LateActivity = asleep | about_to_poll | about_to_report(Size) | about_to_ob
 // than the latest deadline. This needs a timer that's never canceled or postponed.
 pub fn late_answers_strand_no_event(
   edit governor: Governor,
-  limits: Limits,
+  kind: NewWorker,
   steps: [LateStep],
 ) -> Bool {
   claim result
 
-  id = governor.add_source(limits)
+  id = add_worker(edit governor, kind)
+  var watched: Source? = none
   var worker = LateActivity.asleep, queued = 0, unreported = 0, is_reporting = true
   var unobeyed = List<WakerAction>(), is_signaled = false
   var timer: Int? = none, unreported_timers = 0, deadline = 0
   for step in steps {
-    invariant governor.has(id) and queued >= 0 and unreported >= 0 and unreported_timers >= 0
-    invariant match governor.workers[id.index].phase {
+    invariant has(governor, id) and queued >= 0 and unreported >= 0 and unreported_timers >= 0
+    invariant if watched is some(source) { source.is_served_by(governor, id) }
+    invariant match governor.workers[id.index()].phase {
       :awake | :spinning(_) =>
         worker is not :asleep | :about_to_obey(:sleep) or is_signaled or unobeyed.has(:wake)
       :checking => match worker {
@@ -124,13 +150,14 @@ pub fn late_answers_strand_no_event(
 
     var answer: WakerAction? = none
     match step {
+      :join(limits) => if watched is none { watched = join(edit governor, id, limits) }
       :push_events(count) => {
         queued += count
         unreported += count
       }
-      :report_arrivals(at, count) => if unreported >= count {
+      :report_arrivals(at, count) => if unreported >= count and watched is some(source) {
         unreported -= count
-        answer = governor.arrived(id, at, count)
+        answer = arrived(edit governor, source, at, count)
       }
       :skip_report => if unreported > 0 and not is_reporting { unreported -= 1 }
       :fire_timer => {
@@ -139,7 +166,7 @@ pub fn late_answers_strand_no_event(
       }
       :report_timer(now) => if unreported_timers > 0 {
         unreported_timers -= 1
-        answer = governor.timer_fired(id, now)
+        answer = timer_fired(edit governor, id, now)
       }
       :obey_as_waker(position) => if position < unobeyed.size {
         match unobeyed.remove(position) {
@@ -153,16 +180,20 @@ pub fn late_answers_strand_no_event(
         queued -= found
         worker = :about_to_report(found)
       }
-      :report_poll(now) => if worker is :about_to_report(found) {
-        worker = :about_to_obey(governor.polled(id, now, found))
+      :report_poll(poll, now) => if worker is :about_to_report(found)
+          and poll.can_report(id, found) {
+        worker = :about_to_obey(polled(edit governor, poll, now))
       }
       :obey_as_worker => if worker is :about_to_obey(action) {
         if action is not :sleep { is_reporting = action is :last_check }
         worker = if action is :sleep { :asleep } else { :about_to_poll }
       }
       :wake_up => if worker is :asleep { (worker, is_signaled) = (:about_to_poll, false) }
-      :report_cost(cost) => governor.woke(id, cost)
-      :call_for_another_source(call) => if not call.is_for(id) { make_call(edit governor, call) }
+      :report_cost(cost) => woke(edit governor, id, cost)
+      :report_for_another_member(member, at, count) => if id == :shared(member.worker) {
+        answer = governor.member_arrived(member, at, count)
+      }
+      :other_call(call) => if call.leaves_alone(id, watched) { make_call(edit governor, call) }
     }
 
     action = answer else continue

@@ -1,0 +1,176 @@
+// The first event after a lull gets exactly the answer that the rules give.
+part of proved
+
+// The first event for a sleeping worker whose mode is polling wakes it at once, with two
+// exceptions: the worker was last told to stop before it had spun for as long as its traffic called
+// for, or 8 of its last 15 spins failed and the event comes too soon. Then the event is gathered,
+// if there's room.
+pub fn polling_resumes_after_a_lull(
+  edit governor: Governor,
+  kind: NewWorker,
+  calls: [Call],
+) -> Bool {
+  claim result
+
+  watched = add_worker(edit governor, kind)
+  var history = History { worker: watched, waking_percent: kind.waking_percent() }
+  for call in calls {
+    invariant history.agrees_with(governor) and history.worker == watched
+
+    match call {
+      :polled(poll, now) if poll.worker() == watched => history.polled(edit governor, poll, now)
+      :arrived(source, at, count) if source.is_served_by(governor, watched) => {
+        if not history.is_answered_rightly(edit governor, source, at, count) { return false }
+      }
+      :timer_fired(id, now) if id == watched => {
+        if timer_fired(edit governor, id, now) is :wake { history.woken_at = now }
+      }
+      else => make_call(edit governor, call)
+    }
+  }
+
+  true
+}
+
+// What a caller can work out about a worker's spins and wake-ups, from the answers.
+type History {
+  worker: AnyWorker,
+  waking_percent: Percent,
+  spinning_since: Instant? = none,
+  spun_in_full: Bool = true,
+  is_in_lull: Bool = true,
+  recent_spins: List<Outcome> = List.filled(15, Outcome.paid),
+  woken_at: Instant? = none,
+}
+
+fn History.polled(edit self, edit governor: Governor, poll: Poll, now: Instant) {
+  proved require @agrees_with(governor) and poll.worker() == @worker
+
+  claim @agrees_with(governor)
+
+  since: Instant = min(@spinning_since else now, now)
+  action = polled(edit governor, poll, now)
+  if action is :last_check { @spun_in_full = now - since >= spin_time(governor, @worker) }
+  if @spinning_since is not none {
+    if not poll.is_empty() { @recent_spins = @recent_spins[1..] + [:paid] }
+    if action is :last_check and @spun_in_full { @recent_spins = @recent_spins[1..] + [:failed] }
+  }
+
+  @spinning_since = if action is :spin(_) { since } else { none }
+  @is_in_lull = action is :sleep
+}
+
+// Reports an arrival, and judges the answer if it ends the lull of a worker whose mode is polling.
+fn History.is_answered_rightly(
+  edit self,
+  edit governor: Governor,
+  source: Source,
+  at: Instant,
+  count: Count,
+) -> Bool {
+  proved require @agrees_with(governor) and source.is_served_by(governor, @worker)
+
+  claim result
+  claim @agrees_with(governor)
+
+  spec before = governor.workers[@worker.index()]
+  prove if @is_in_lull and source is :member(id) {
+    governor.members.at(id.key).part_in(before.sleeps) is none
+  }
+
+  action = arrived(edit governor, source, at, count)
+  spec after = governor.workers[@worker.index()]
+  prove after.limits == before.limits and after.is_shared == before.is_shared
+  prove has(governor, @worker) and source.is_served_by(governor, @worker)
+  spacing = estimates(governor, @worker).typical_wake_cost * 100 / @waking_percent
+  is_too_soon = @woken_at is some(last) and at < last + spacing
+  is_in_vain = is_too_soon and @recent_spins.count(outcome => outcome is :failed) >= 8
+  prove is_too_soon
+    == (before.woken_at is some(last)
+      and at < last + time_between_wake_ups(after.estimates(), after.limits))
+  prove is_in_vain == (is_too_soon and before.spins.mostly_failed())
+  spec gathers = @is_in_lull and (not @spun_in_full or is_in_vain)
+  prove if @is_in_lull and not gathers and after.tuning().spin > 0 { action is :wake }
+  prove if gathers and source is :lone(_) { action == gather_if_room(after.tuning(), at, count) }
+  prove if gathers and source is :member(id) {
+    action == gather_if_room(limited(after, governor.members.at(id.key)), at, count)
+  }
+
+  expected: WakerAction = if @spun_in_full and not is_in_vain {
+    :wake
+  } else {
+    gather_if_room(first_tuning(governor, source, @waking_percent), at, count)
+  }
+
+  if action is :wake { @woken_at = at }
+  ends_lull = replace(edit @is_in_lull, false) and mode(governor, @worker) is :polling
+  not ends_lull or action == expected
+}
+
+spec fn History.agrees_with(self, governor: Governor) -> Bool {
+  if not has(governor, @worker) { return false }
+  worker = governor.workers[@worker.index()]
+  worker.limits.waking_percent == @waking_percent
+    and (if worker.is_shared { worker.limits == loosest(@waking_percent) })
+    and worker.spins.outcomes() == @recent_spins
+    and worker.woken_at == @woken_at
+    and worker.was_refused != @spun_in_full
+    and @is_in_lull == (worker.phase is :asleep)
+    and match worker.phase {
+      :spinning(since) => @spinning_since == since
+      else => @spinning_since is none
+    }
+}
+
+spec fn loosest(waking_percent: Percent) -> Limits {
+  Limits { delay_limit: longest_span, waking_percent }
+}
+
+spec fn limited(worker: Worker, member: Member) -> Tuning {
+  own_hold = member_hold(worker.estimates(), member.limits, member.traffic.typical_gap())
+  tuning = worker.tuning()
+  Tuning {
+    ..tuning,
+    batch: min(tuning.batch, member.limits.max_batch),
+    hold: min(tuning.hold, own_hold),
+  }
+}
+
+// The batch and hold for a source's event, if it's the first of a batch.
+fn first_tuning(governor: Governor, source: Source, waking_percent: Percent) -> Tuning {
+  match source {
+    :lone(id) => governor.tuning(id)
+    :member(id) => {
+      own_gap = governor.typical_gap(id) else panic("the member is open")
+      limits = governor.members.at(id.key).limits
+      member_tuning(governor.worker_estimates(id.worker), waking_percent, limits, own_gap)
+    }
+  }
+}
+
+// The rule for a member's batch and hold, as README.md gives it.
+fn member_tuning(
+  learned: Estimates,
+  waking_percent: Percent,
+  limits: MemberLimits,
+  own_gap: Span,
+) -> Tuning {
+  // The code gets there by tuning the worker with no limits, and then applying the member's.
+  spec unlimited = tune(learned, loosest(waking_percent))
+
+  claim result.hold == min(unlimited.hold, member_hold(learned, limits, own_gap))
+  claim result.hold == 0 or result.batch == min(unlimited.batch, limits.max_batch)
+
+  gap = max(learned.typical_gap, 1)
+  size = max((learned.typical_wake_cost * 100 / waking_percent).ceil_div(gap), 1)
+  slack = limits.delay_limit - learned.slowest_wake_cost
+  times_to_fill = min(i128(size - 1) * gap, i128(limits.max_batch - 1) * max(own_gap, 1))
+  hold = if gap > slack { 0 } else { Int(min(2 * times_to_fill, slack)) }
+  Tuning { spin: 0, batch: min(size, limits.max_batch), hold }
+}
+
+// There's no room to gather events that fill a batch by themselves, or can't be held for any time.
+fn gather_if_room(tuning: Tuning, at: Instant, count: Count) -> WakerAction {
+  deadline = min(at + tuning.hold, last_instant)
+  if count < tuning.batch and at < deadline { :gather(deadline) } else { :wake }
+}
