@@ -121,7 +121,9 @@ fn Worker.add_to_batch(edit self, batch: Batch, at: Instant, count: Count) -> Wa
 
 // Brings the batch's deadline forward, if an event that it has just taken can't be held that long.
 pub fn Worker.limit_hold(edit self, at: Instant, hold: Span) -> WakerAction {
-  :gathering(batch) = @phase else panic("only a batch has a deadline")
+  require @phase is :gathering(_)
+
+  :gathering(batch) = @phase else never
   deadline = min(batch.deadline, at + hold)
   if at >= deadline { return @wake(at) }
   @phase = :gathering(Batch { ..batch, deadline })
