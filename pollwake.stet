@@ -251,14 +251,10 @@ fn learn_from_round(
   claim only_learned(old members, members, worker, sleeps)
 
   for found in round {
-    invariant only_learned(old members, members, worker, sleeps)
-
     if edit find(edit members, found.member) is some(listed) { listed.add_to_round(found.count) }
   }
 
   for found in round {
-    invariant only_learned(old members, members, worker, sleeps)
-
     if edit find(edit members, found.member) is some(listed) { listed.finish_round(now, sleeps) }
   }
 }

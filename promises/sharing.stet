@@ -147,8 +147,6 @@ pub fn borrowing_leaves_time_for_the_others(
   var governor = Governor.new(allowance, period), ledger = Ledger { allowance, period }
   spec var is_fair = true
   for call in calls {
-    invariant ledger.agrees_with(governor) and ledger.period == period
-
     :polled(poll, now) = call else {
       ledger.pass_on(edit governor, call)
       continue
