@@ -9,9 +9,9 @@ pub module
 
 must only panic explicitly
 
-import idmap { Id, IdMap }
 import ./core/allowance { Allowance }
 import ./core/member { Member }
+import ./core/roster { Key, Roster }
 import ./core/tuning { default_waking_percent }
 import ./core/units
 import ./core/worker { Worker }
@@ -42,7 +42,7 @@ pub type WorkerId { internal readonly index: Size }
 WorkerId is Equal
 
 // Stands for one of the sources that share a worker.
-pub type MemberId { pub readonly worker: WorkerId, internal readonly key: Id<Member> }
+pub type MemberId { pub readonly worker: WorkerId, internal readonly key: Key }
 MemberId is Equal
 
 // How many events a member gave in a round.
@@ -51,11 +51,11 @@ pub data Found { member: MemberId, count: Size }
 // Governs any number of workers, and the sources that they serve.
 pub type Governor {
   internal readonly workers: List<Worker> = [],
-  internal readonly members: IdMap<Member> = IdMap.new(),
+  internal readonly members: Roster = Roster.new(),
   internal readonly allowance: Allowance,
 }
   claim @allowance.accounts.size == @workers.size
-  claim every key: Id<Member> {
+  claim every key: Key {
     if @members.get(key) is some(open) {
       open.worker < @workers.size and open.fits(@workers[open.worker])
     }
@@ -170,8 +170,9 @@ pub fn Governor.add_member(edit self, id: WorkerId, limits: MemberLimits) -> Mem
 // Closes a member, if it's still open. Events that were already reported for it stay in the batch.
 pub fn Governor.close(edit self, id: MemberId) {
   claim not @is_open(id)
+  claim never allocates
 
-  if @is_open(id) { _ = @members.remove(id.key) }
+  if @is_open(id) { @members.remove(id.key) }
 }
 
 pub fn Governor.is_open(self, id: MemberId) -> Bool { find(@members, id) is not none }
@@ -240,7 +241,7 @@ fn total_of(worker: WorkerId, round: [Found]) -> Size {
 }
 
 fn learn_from_round(
-  edit members: IdMap<Member>,
+  edit members: Roster,
   worker: WorkerId,
   round: [Found],
   now: Instant,
@@ -249,6 +250,7 @@ fn learn_from_round(
   proved require every found in round { found.member.worker == worker }
 
   claim only_learned(old members, members, worker, sleeps)
+  claim members.revives_nothing(old members)
 
   for found in round {
     if edit find(edit members, found.member) is some(listed) { listed.add_to_round(found.count) }
@@ -260,13 +262,8 @@ fn learn_from_round(
 }
 
 // All the members are still there with their limits. At most, this worker's have caught up with it.
-spec fn only_learned(
-  before: IdMap<Member>,
-  after: IdMap<Member>,
-  worker: WorkerId,
-  sleeps: Int,
-) -> Bool {
-  every key: Id<Member> {
+spec fn only_learned(before: Roster, after: Roster, worker: WorkerId, sleeps: Int) -> Bool {
+  every key: Key {
     match (before.get(key), after.get(key)) {
       (none, none) => true
       (some(was), some(now)) => now.worker == was.worker
@@ -281,7 +278,7 @@ spec fn only_learned(
 
 // Returns the member, unless it's closed. Another Governor's id may have the key of a member here,
 // so the worker has to match too.
-fn find(members: IdMap<Member>, id: MemberId) -> edit Member? {
+fn find(members: Roster, id: MemberId) -> edit Member? {
   edit keyed = try members.get(id.key)
   if keyed.worker == id.worker.index { keyed } else { none }
 }

@@ -15,6 +15,7 @@ pub type Member {
   pub readonly worker: Size,
   pub readonly limits: MemberLimits,
   pub readonly traffic: Traffic = Traffic.new(),
+  // Its worker's count of sleeps, when it last caught up.
   pub readonly sleeps_seen: Int = 0,
   // Its part in the batch of that sleep, if it had one.
   pub readonly part: Part? = none,

@@ -75,7 +75,7 @@ fn History.is_answered_rightly(
 
   spec before = governor.workers[@worker.index()]
   prove if @is_in_lull and source is :member(id) {
-    governor.members.at(id.key).part_in(before.sleeps) is none
+    open_member(governor, id).part_in(before.sleeps) is none
   }
 
   action = arrived(edit governor, source, at, count)
@@ -93,7 +93,7 @@ fn History.is_answered_rightly(
   prove if @is_in_lull and not gathers and after.tuning().spin > 0 { action is :wake }
   prove if gathers and source is :lone(_) { action == gather_if_room(after.tuning(), at, count) }
   prove if gathers and source is :member(id) {
-    action == gather_if_room(limited(after, governor.members.at(id.key)), at, count)
+    action == gather_if_room(limited(after, open_member(governor, id)), at, count)
   }
 
   expected: WakerAction = if @spun_in_full and not is_in_vain {
@@ -136,13 +136,17 @@ spec fn limited(worker: Worker, member: Member) -> Tuning {
   }
 }
 
+fn open_member(governor: Governor, id: MemberId) -> Member {
+  governor.members.get(id.key) else panic("the member is open")
+}
+
 // The batch and hold for a source's event, if it's the first of a batch.
 fn first_tuning(governor: Governor, source: Source, waking_percent: Percent) -> Tuning {
   match source {
     :lone(id) => governor.tuning(id)
     :member(id) => {
       own_gap = governor.typical_gap(id) else panic("the member is open")
-      limits = governor.members.at(id.key).limits
+      limits = open_member(governor, id).limits
       member_tuning(governor.worker_estimates(id.worker), waking_percent, limits, own_gap)
     }
   }

@@ -184,3 +184,23 @@ pub fn a_member_is_open_until_closed(
 
   governor.is_open(watched)
 }
+
+// A closed member's id is never open again, so no member that's added later has that id.
+pub fn a_closed_member_stays_closed(
+  edit governor: Governor,
+  watched: MemberId,
+  calls: [Call],
+) -> Bool {
+  require governor.is_open(watched)
+
+  claim result
+
+  governor.close(watched)
+  for call in calls {
+    invariant governor.members.has_expired(watched.key)
+
+    make_call(edit governor, call)
+  }
+
+  not governor.is_open(watched)
+}

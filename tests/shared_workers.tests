@@ -273,6 +273,15 @@ test "adding and closing a source a million times takes no more memory" {
   expect allocated == 0
 }
 
+// Growing a list would take time in proportion to its size.
+test "closing allocates nothing, however many sources close in a row" {
+  var server = Server.new()
+  members = List.filled_by(1000, _ => server.add())
+  expect sim.bytes_allocated(() => {
+    for member in members { server.governor.close(member) }
+  }) == 0
+}
+
 test "one worker's sources reuse the memory that another's have left" {
   var server = Server.new()
   other = server.governor.add_worker()
