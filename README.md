@@ -1,9 +1,9 @@
 # pollwake
-Waking a worker for every event is costly under heavy traffic, and constant polling wastes effort when things are quiet. This package chooses for each source of events. You report arrivals, polls and the cost of each wake-up, and it returns the next action and its deadline. It never reads a clock, sleeps or wakes anything itself.
+Waking a worker for every event is costly under heavy traffic, and constant polling wastes effort when things are quiet. This package chooses for each source of events, or for [a worker that serves many](#one-worker-for-many-sources). You report arrivals, polls and the cost of each wake-up, and it returns the next action and its deadline. It never reads a clock, sleeps or wakes anything itself.
 
 | Mode | When | What happens |
 |-|-|-|
-| polling | Events come more often than a wake-up takes | The worker spins on an empty queue, on time from an allowance that all the sources share. When that runs out, its events are gathered, and they can be [when its spins fail](#when-spins-fail) |
+| polling | Events come more often than a wake-up takes | The worker spins on an empty queue, on time from an allowance that all the workers share. When that runs out, its events are gathered, and they can be [when its spins fail](#when-spins-fail) |
 | gathered | Waking for each event would take over a tenth of the time | The worker is woken for a batch, or at a deadline within the source's delay limit |
 | immediate | Traffic is quiet, or the delay limit is too tight to gather | The worker is woken at once |
 
@@ -27,7 +27,7 @@ fn main() {
 
 [demo/main.stet](demo/main.stet) is a whole program to start from, with a sender and a worker on two cores. Build it with `stet build demo/main.stet -o tmp/demo`, and run `tmp/demo` to see the mode change with the traffic.
 
-**Each source has one worker,** which calls `polled(source, now, found)` after a poll:
+**A source from `add_source` has a worker to itself,** which calls `polled(source, now, found)` after a poll:
 
 | Answer | The worker should |
 |-|-|
@@ -51,14 +51,68 @@ fn main() {
 - `Limits` also has `max_batch`, for a queue that can fill up, and `waking_percent`, which changes the tenth above.
 - `estimates(source)`, `tuning(source)` and `allowance_left(now)` show what's been learned and spent.
 
-Two things can cost a source its spinning:
-- **Idle sources keep their shares,** which are only released as the period goes by. So among many idle sources, a burst early in a period gets little spinning, and is gathered instead.
-- **One poll that's timed far ahead stops all spinning until the clock gets there.** If it asks for time, that closes every earlier period, for every source.
+Two things can cost a worker its spinning:
+- **Idle workers keep their shares,** which are only released as the period goes by. So among many idle workers, a burst early in a period gets little spinning, and is gathered instead.
+- **One poll that's timed far ahead stops all spinning until the clock gets there.** If it asks for time, that closes every earlier period, for every worker.
 
 A report does a constant amount of work. We measured 7 to 25 ns with a thousand sources, and 25 to 260 ns with a million, where it's slowest if they're visited in a scattered order.
 
+## One worker for many sources
+An event loop adds one worker, and each of its connections as a *member* of it, with its own delay limit and largest batch. The worker learns, spins and makes its last check as one source would that got all their reports. It has one batch, one timer and one share of the allowance.
+
+```stet
+worker = governor.add_worker(waking_percent: 10)
+control = governor.add_member(worker, MemberLimits { delay_limit: 30 * microsecond })
+client = governor.add_member(worker, MemberLimits { delay_limit: 200 * microsecond, max_batch: 64 })
+```
+
+The loop reports each *round*, which is one poll of all its members, as a list of `Found { member, count }`. Those that gave nothing may be left out. Here `poll_all`, `handle`, `report_arrivals`, `sleep` and `now` are yours:
+
+```stet
+var spin_until = 0
+loop {
+  var round = poll_all()
+  while round.is_empty() and now() < spin_until { round = poll_all() }
+
+  match governor.worker_polled(worker, now(), round) {
+    :poll_again => {
+      spin_until = 0
+      handle(round)  // This may add and close members.
+    }
+    :spin(deadline) => spin_until = deadline
+    :last_check => report_arrivals()  // Turns reports back on, for all the members.
+    :sleep => {
+      ordered_at = sleep()
+      governor.worker_woke(worker, cost: now() - ordered_at)
+    }
+  }
+}
+```
+
+[demo/event_loop.stet](demo/event_loop.stet) is a whole program, with the sender and the lock. The answers and the rules for obeying them are the same as above. The ids have their own types, so a call of the wrong kind doesn't compile, and a round that lists another worker's member panics.
+
+| In place of | Call |
+|-|-|
+| `arrived` | `member_arrived(member, at, count)`, whose answer is about `member.worker` and its timer |
+| `polled` | `worker_polled(worker, now, round)` |
+| `timer_fired`, `woke` | `worker_timer_fired(worker, now)`, `worker_woke(worker, cost)` |
+| `estimates`, `tuning` | `worker_estimates(worker)`, `worker_mode(worker)`, `typical_gap(member)` |
+
+**Gathering.** A batch keeps the worker's estimates from when it began. Its gap is the worker's typical gap, and its size is enough events for waking to take `waking_percent` of the time. A member's hold is fixed by its first event in the batch, and is the least of:
+- its slack, which is its delay limit minus the slowest wake-up cost
+- 2 × (size − 1) × the batch's gap
+- 2 × (its `max_batch` − 1) × its own typical gap.
+
+Gaps count as at least 1 ns, and the hold is 0 if the batch's gap exceeds the slack. The deadline is the earliest of each event's time plus its member's hold. The worker is woken at that deadline, when the batch reaches its size, or when one member's events in it reach that member's `max_batch`.
+
+**Joining and closing.** You can add a member at any time. Report its arrivals from the start, including any events that it already has, since the worker may be past its last check. `close(member)` leaves the batch's deadline and count as they are, and closing twice is harmless. A later arrival for it is answered `:nothing` and wakes nobody, but a round may still list it, and those events count for the worker. Workers aren't removed.
+
+We simulated 64 connections with a limit of 200 us and a control channel with a limit of 10 us, with wake-ups of 5 us. Waking takes under 10% of the time, whether each connection's mean gap is 128 us or 640 us.
+
+A round's work grows only with what it lists, and the other reports and closing take constant work. We measured about 50 ns to report an event and then list it with a thousand members, and 75 to 600 ns with a million. Memory follows the most members that were open at once, at under 400 bytes each.
+
 ## When spins fail
-Short, frequent bursts would each wake a polled source's worker, only for it to spin in vain. So **when 8 or more of a source's last 15 counted spins failed, an event that comes too soon for its sleeping worker is gathered,** just as it is after the allowance refuses. It still wakes the worker at once if the limits leave no room to gather.
+Short, frequent bursts would each wake a polled source's worker, only for it to spin in vain. So **when 8 or more of a source's last 15 counted spins failed, an event that comes too soon for its sleeping worker is gathered,** just as it is after the allowance refuses. It still wakes the worker at once if the limits leave no room to gather. A shared worker follows the same rule.
 
 - A spin *pays* if the next poll that's reported after a `:spin` finds something. It *fails* if that poll is answered `:last_check`, whatever the check then finds. It isn't counted if the answer is another `:spin`, or if the allowance refused more time. A new source starts as if all 15 had paid.
 - An event *comes too soon* if its time is before that of the last wake-up plus typical wake-up cost × 100 / `waking_percent`, rounded down. A wake-up's time is the one given to the call that was answered `:wake`. Nothing comes too soon for a source that was never woken.
@@ -68,33 +122,37 @@ The mode is still polling, and the worker still spins after each wake-up, so it'
 We simulated three events 100 ns apart every 15 us, with wake-ups of 5 us. Waking and spinning each take about 4% of the time if a poll takes 100 ns. They take 9% to 10% if the worker is fast enough to report an empty poll between the events, since each event then pays a spin.
 
 ## What's proved
-Those in bold hold for every sequence of calls, including calls for other sources. Each is proved of a Governor's answers, by a function that plays the caller.
+Those in bold hold for every sequence of calls, including calls for other sources and workers. Each is proved of a Governor's answers, by a function that plays the caller. **They all hold for an event loop's shared worker too,** with a round as its poll, while members arrive, join and close.
 
-In [proved.stet](proved.stet):
-- **No event is scheduled to wait past its delay limit.** An event that's reported for a sleeping worker either wakes it or gets a deadline, and a timer at that deadline wakes it. The deadline leaves time, within the limit, for the slowest of the last 15 wake-ups that were reported before its batch began. A slower wake-up than those can overrun the limit.
-- **A wake-up has been ordered once `max_batch` events are reported for a sleeping worker.** That doesn't limit the size of one report, or what arrives while the worker is waking or awake, so a queue needs room for those too.
+In [proved.stet](proved.stet), [promises/members.stet](promises/members.stet) and [promises/lulls.stet](promises/lulls.stet):
+- **No event is scheduled to wait past its own source's delay limit.** An event that's reported on an open source for a sleeping worker either wakes it or gets a deadline, and a timer at that deadline wakes it. The deadline leaves time, within the limit, for the slowest of the last 15 wake-ups that were reported before its batch began. A slower wake-up than those can overrun the limit. The deadline still stands if the source then closes.
+- **A wake-up has been ordered once an open source's `max_batch` events are reported for its sleeping worker.** That doesn't limit the size of one report, or what arrives while the worker is waking or awake, so a queue needs room for those too.
 - **A worker is woken at most once each time it sleeps,** and only after an arrival has been reported.
-- **A worker is told to sleep exactly when its last check is empty,** with no arrival reported since it was told to make it.
-- **A worker whose traffic has stopped is told to make its last check.** From its first empty poll, it's never told to spin for longer than five times the slowest wake-up that its source has reported.
-- **Polling resumes after a lull, unless most of the recent spins failed and the event comes too soon.** With that one exception, if a worker spun for as long as `tuning` asked before it slept, and its mode is still polling, the next event wakes it at once. In that exception, or if its spin was cut short, the event is gathered for `tuning`'s hold, unless its report fills a batch or there's no time to hold it. The typical cost is the one that `estimates` gives.
+- **A worker is told to sleep exactly when its last check is empty,** with no arrival reported on any of its open sources since it was told to make it. It's up to you that a round polls them all.
+- **A worker whose traffic has stopped is told to make its last check.** From its first empty poll, it's never told to spin for longer than five times the slowest wake-up that has been reported for it.
+- **Polling resumes after a lull, unless most of the recent spins failed and the event comes too soon.** With that one exception, if a worker spun for as long as `tuning` asked before it slept, and its mode is still polling, the next event wakes it at once. In that exception, or if its spin was cut short, the event is gathered for `tuning`'s hold, unless its report fills a batch or there's no time to hold it. The typical cost is the one that `estimates` gives. For a member, the batch and hold are those under Gathering above.
+- **A member is open until it's closed, and its id never stands for another source after that.**
 
 In [promises/threads.stet](promises/threads.stet):
-- **No event is stranded.** However the senders, the timer and the worker interleave, and however late or out of order they obey their answers, the worker never sleeps beside a queued event unless a report or a wake-up is on its way, or the timer is set, or about to be, for no later than the last deadline given. That's for callers that follow the tables above, with a wake-up that's remembered and a timer that's never canceled or postponed.
+- **No event is stranded.** However the senders, the timer and the worker interleave, and however late or out of order they obey their answers, the worker never sleeps beside an open source's queued event unless a report or a wake-up is on its way, or the timer is set, or about to be, for no later than the last deadline given. That's for callers that follow the tables above, with a wake-up that's remembered and a timer that's never canceled or postponed.
 
 In [promises/sharing.stet](promises/sharing.stet):
 - **The spinning time granted in a period never exceeds the allowance.** A `:spin` counts from its poll to its deadline, apart from time that its worker had just been given. That holds even if a clock runs backward.
-- **A source that takes more than its equal share leaves time for the others:** the total of their unused shares, in proportion to how much of the period remains. That time is held for them together, so one of them may find that another has had it.
-- **A source that wants to spin gets its equal share,** unless the period or the whole allowance has run out. A source that's added after a period's first grant has no share until the next, and a poll that's timed in an earlier period than the latest grant gets no new time.
+- **A worker that takes more than its equal share leaves time for the others:** the total of their unused shares, in proportion to how much of the period remains. That time is held for them together, so one of them may find that another has had it.
+- **A worker that wants to spin gets its equal share,** however many sources it has, unless the period or the whole allowance has run out. A worker that's added after a period's first grant has no share until the next, and a poll that's timed in an earlier period than the latest grant gets no new time.
 
 In [core/window.stet](core/window.stet) and [pollwake.stet](pollwake.stet):
 - The median and the longest that are kept of the last 15 measurements are those that sorting them would give.
-- Reports don't allocate memory.
+- Reports and closing don't allocate memory.
+- An arrival for a closed member is answered `:nothing`, and changes nothing.
 - Every deadline is within the clock's range, so it can be passed back as a time.
 
 ## What's only tested or checked
 - Turning arrivals and polls into gaps is tested by examples, against a plain version, and on evenly spaced events that are reported in groups or out of order.
 - The choice of mode, spin, batch and hold, within the limits above, is tested by examples and on simulated traffic. So are the effort that's saved on short bursts, and how evenly busy sources split spare time. Each workload runs with every arrival reported, and again with none reported while the worker polls.
+- A shared worker's exact answers and its members' gaps are tested against a plain version, on random reports. One with a single member is compared in the same way with a source that has its own worker. The effort that it saves is only simulated.
+- That closed members' memory is reused is tested, and the work that calls take is only measured.
 - `allowance_left` is tested by examples.
-- The demo is tested under simulated interleavings, and so is a caller with two senders and a timer of its own.
+- Both demos are tested under simulated interleavings, and so is a caller with two senders and a timer of its own.
 
-Each call checks at run time that its source's number is in range, and panics if it isn't, but can't otherwise tell a source of another Governor. Whether your timers and wake-ups are really on time is up to your system.
+Each report checks at run time that its worker's number is in range and of the right kind, and panics if it isn't, but can't otherwise tell an id of another Governor. A round checks whose members it lists, and adding a member checks that the memory it reuses is vacant. Whether your timers and wake-ups are really on time is up to your system.
