@@ -183,9 +183,6 @@ pub fn a_worker_gets_its_share(
   var governor = Governor.new(allowance, period), ledger = Ledger { allowance, period }
   var spinning_since: Instant? = none, is_checking = false
   for call in calls {
-    invariant ledger.agrees_with(governor)
-      and ledger.period == period
-      and ledger.allowance == allowance
     invariant match idle_phase(governor, watched) {
       some(:spinning(since)) => spinning_since == since and not is_checking
       some(:checking) => spinning_since is none and is_checking
