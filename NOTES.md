@@ -21,9 +21,7 @@
 14. Reports don't allocate. A round's work grows only with what it lists, and other reports and closing take constant work.
 
 ## Other rules
-- A shared worker learns, spins, is refused and makes its last check as one source would that got all its sources' reports. A round is one poll of their total. Each of its sources also learns its own gaps.
-- A shared worker's batch keeps the worker's estimates from when it began, and is sized with no largest batch. A source's hold is fixed by its first event in the batch. It's the least of its slack, twice the time that the batch should take to fill, and twice the time that its own largest batch should take. It's 0 if the batch's gap exceeds the slack.
-- Closing a source leaves a batch's deadline and count as they are. A round may still list it, and those events count for the worker. It no longer has a typical gap.
+- A closed source no longer has a typical gap.
 - A round that lists a source more than once found the sum of those counts. A round's total has the range of one poll's count, up to 2^56.
 - A source's typical gap and wake-up cost are the medians of the last 15 of each, so its mode follows a change after 8.
 - A wake-up's cost is one length of time, from ordering it until the worker runs, and stands for both its effort and its delay.
