@@ -1,11 +1,10 @@
 # Notes
 
 ## Open questions
-- **Should adding a source cancel a last check that's under way?** We say no, since only an arrival cancels one, and a source can join a sleeping worker too. So a new source's events have to be reported from the start, including any that were queued before it was added. Canceling would cost one more round, and wouldn't help a worker that's already asleep.
-- **Should a shared worker's mode depend on its sources' limits?** We say no, since they can differ. It follows from the worker's estimates and waking percent alone. So it reads gathered even if every source's limit is too tight to gather, where a source with a worker to itself reads immediate.
+- **What if rounding up to the timer's tick would take an event past its delay limit?** The ticket rounds every `:gather` deadline up, but rule 1 outranks it. So on just those inputs we give the tick before, and wake the worker at once if that isn't after the event's time. With a tick of 50 us, wake-ups of 5 us and a hold of 80 us, an event at 1,000 is gathered until 1,100 if its limit is 105 us, and until 1,050 if it's 104. The price is more wake-ups for a source whose limit is tight. Always rounding up would save those, but overrun the limit by up to a tick.
 
 ## Rules that must always hold
-1. No event is scheduled to wait past its own source's delay limit, whatever other sources arrive, join or close.
+1. No event is scheduled to wait past its own source's delay limit, whatever the timer's tick is, and whatever other sources arrive, join or close.
 2. A worker is never sent to sleep without an empty last check of all its sources, and an arrival on any open one cancels that check. So an event that arrives during the switch is never stranded.
 3. An event that arrives on an open source for a sleeping worker either wakes it, or has a deadline that will.
 4. The spinning time granted in a period, to all workers together, never exceeds the allowance.
@@ -19,8 +18,15 @@
 12. A worker with one source answers every report as it would if that source had been added with a worker to itself.
 13. A closed source's id never stands for another source, and an arrival for it changes nothing. Memory follows the most sources that were open at once, among all the workers.
 14. Reports don't allocate. A round's work grows only with what it lists, and other reports and closing take constant work.
+15. Every `:gather` deadline is a multiple of the timer's tick.
+16. A tick of 1 ns, which is the default, changes no answer.
 
 ## Other rules
+- A `:gather` deadline is rounded up to the timer's tick, for every worker, and the rounded one is the batch's deadline. A full batch, or an event whose hold is 0, still wakes the worker at once. `:spin` deadlines and a tuning's hold aren't rounded.
+- If the next tick is past the clock's last reading, the deadline is the tick before, as it is for a delay limit.
+- A mode doesn't depend on the tick. So it can read gathered while a coarse tick has most events woken at once.
+- Adding a source doesn't cancel a last check that's under way. Only an arrival does.
+- A shared worker's mode follows from its estimates and waking percent alone. So it reads gathered even if every source's limit is too tight to gather, where a source with a worker to itself reads immediate.
 - A closed source no longer has a typical gap.
 - A round that lists a source more than once found the sum of those counts. A round's total has the range of one poll's count, up to 2^56.
 - A source's typical gap and wake-up cost are the medians of the last 15 of each, so its mode follows a change after 8.
@@ -34,7 +40,7 @@
 - A spin that's cut short by the clock's last reading counts as refused, so it neither pays nor fails.
 - A refusal doesn't lapse with its period. The first event after a refused worker falls asleep is gathered, within its limit, even an hour later.
 - An event's wait ends when its worker is running, so a wake-up is scheduled early enough for the slowest of the last 15 to finish within the delay limit. A cost that's reported while a batch is being gathered only counts from the next batch. Time in the queue of a worker that's awake isn't counted.
-- A batch is held for at most twice the time that it should take to fill, and keeps the size and hold that it began with.
+- A batch is held for at most twice the time that it should take to fill, rounded up to a tick, and keeps the size and hold that it began with.
 - One wake-up that's slower than the delay limit stops gathering until 15 more have been measured.
 - Periods are fixed, and one starts at each multiple of their length on the caller's clock. So a stretch of that length across a boundary can hold up to twice the allowance.
 - A grant is a stretch of the clock, and is charged in full even if the worker spends part of it handling events. Time that wasn't needed doesn't go back to the allowance.
