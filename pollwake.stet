@@ -19,6 +19,7 @@ import ./core/worker { Worker }
 pub type Instant = units.Instant
 pub type Span = units.Span
 pub type Period = allowance.Period
+pub type Tick = units.Tick
 pub type Count = units.Count
 pub type Percent = tuning.Percent
 pub type Limits = tuning.Limits
@@ -53,6 +54,7 @@ pub type Governor {
   internal readonly workers: List<Worker> = [],
   internal readonly members: Roster = Roster.new(),
   internal readonly allowance: Allowance,
+  internal readonly timer_tick: Tick,
 }
   claim @allowance.accounts.size == @workers.size
   claim every key: Key {
@@ -63,8 +65,11 @@ pub type Governor {
 
 // Grants the workers at most `spin_allowance` of spinning between them in each `period`. The
 // allowance may be longer than the period, if several workers can spin at once.
-pub fn Governor.new(spin_allowance: Span, period: Period) -> Governor {
-  Governor { allowance: Allowance.new(spin_allowance, period) }
+//
+// Every `:gather` deadline is a multiple of `timer_tick`. It's rounded up, unless that would
+// overrun an event's delay limit or the clock, and then it's rounded down.
+pub fn Governor.new(spin_allowance: Span, period: Period, timer_tick: Tick = 1) -> Governor {
+  Governor { allowance: Allowance.new(spin_allowance, period), timer_tick }
 }
 
 // Adds a source with a worker to itself, which may start either asleep or polling.
@@ -90,7 +95,7 @@ pub fn Governor.arrived(edit self, id: SourceId, at: Instant, count: Count = 1) 
 
   claim never allocates
 
-  @workers[id.index].arrived(at, count)
+  @workers[id.index].arrived(at, count, @timer_tick)
 }
 
 // Reports that the timer for a `:gather` has fired, and is no longer set. One that's early or out
@@ -194,7 +199,7 @@ pub fn Governor.member_arrived(
   claim never allocates
 
   edit reported = find(edit @members, id) else return :nothing
-  reported.arrived(edit @workers[id.worker.index], at, count)
+  reported.arrived(edit @workers[id.worker.index], at, count, @timer_tick)
 }
 
 // Reports that a shared worker's timer has fired, as `timer_fired` does.

@@ -1,5 +1,5 @@
 // Decides how long to spin and how many events to gather, from what's been learned of a source.
-import ./units { Span }
+import ./units { Instant, Span, Tick, last_instant }
 
 pub type Percent = Int where 1 <= it <= 100
 
@@ -21,6 +21,9 @@ pub data MemberLimits { delay_limit: Span, max_batch: Int where it >= 1 = Int.ma
 
 // What's been learned of a source, from its recent arrivals and wake-ups.
 pub data Estimates { typical_gap: Span, typical_wake_cost: Span, slowest_wake_cost: Span }
+
+// How long an event can be held, and still leave time for a slow wake-up within its limit.
+pub fn Estimates.slack(self, delay_limit: Span) -> Int { delay_limit - @slowest_wake_cost }
 
 // What a source's traffic calls for.
 pub data Tuning {
@@ -46,7 +49,7 @@ pub fn tune(estimates: Estimates, limits: Limits) -> Tuning {
 
   spin = spin_time(estimates.typical_gap, estimates.typical_wake_cost)
   gap = max(estimates.typical_gap, 1)  // Events can share a reading of the clock.
-  slack = limits.delay_limit - estimates.slowest_wake_cost
+  slack = estimates.slack(limits.delay_limit)
 
   // Holding an event gains nothing unless another is likely to join it.
   if gap > slack { return Tuning { spin, batch: 1, hold: 0 } }
@@ -64,11 +67,23 @@ pub fn member_hold(estimates: Estimates, limits: MemberLimits, own_gap: Span) ->
   claim result == 0 or result + estimates.slowest_wake_cost <= limits.delay_limit
 
   // Any member's event can join this one, so it's the worker's gap that decides if holding gains.
-  slack = limits.delay_limit - estimates.slowest_wake_cost
+  slack = estimates.slack(limits.delay_limit)
   if max(estimates.typical_gap, 1) > slack { return 0 }
 
   time_to_fill = i128(limits.max_batch - 1) * max(own_gap, 1)
   Int(min(2 * time_to_fill, slack))
+}
+
+// When to wake the worker for an event that came `at` this time. That's the end of its hold rounded
+// up to a tick, or the tick before if that would overrun its slack or the clock. A time that isn't
+// after `at` means at once.
+pub fn deadline_for(at: Instant, hold: Span, slack: Int, tick: Tick) -> Instant {
+  hold_ends = min(at + hold, last_instant)
+
+  // Every time is on a tick of 1 ns, so that needs no division.
+  if tick == 1 or hold == 0 { return hold_ends }
+  next_tick = hold_ends.round_up(tick)
+  if next_tick <= min(at + slack, last_instant) { next_tick } else { next_tick - tick }
 }
 
 // Wake-ups that are this far apart take `waking_percent` of the time.

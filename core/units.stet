@@ -12,5 +12,8 @@ pub const longest_span = 1 << 55
 // A length of time.
 pub type Span = Int where 0 <= it <= longest_span
 
+// How far apart the times are at which the caller's timers can fire.
+pub type Tick = Span where it >= 1
+
 // A number of events.
 pub type Count = Size where it >= 1

@@ -2,8 +2,8 @@
 import ./allowance { Allowance }
 import ./spins { Spins }
 import ./traffic { Traffic }
-import ./tuning { Estimates, Limits, Percent, Tuning, time_between_wake_ups, tune }
-import ./units { Count, Instant, Span, last_instant, longest_span }
+import ./tuning { Estimates, Limits, Percent, Tuning, deadline_for, time_between_wake_ups, tune }
+import ./units { Count, Instant, Span, Tick, last_instant, longest_span }
 import ./window { Window }
 
 // What a worker does after it has reported a poll.
@@ -22,7 +22,8 @@ pub type WorkerAction =
 pub type WakerAction =
   // Wake the worker now.
   | wake
-  // Leave the worker asleep, and set the timer for this deadline, unless it's set for sooner.
+  // Leave the worker asleep, and set the timer for this deadline, unless it's set for sooner. It's
+  // always a multiple of the timer's tick.
   | gather(Instant)
   // Leave the worker and its timer as they are.
   | nothing
@@ -82,7 +83,7 @@ pub fn Worker.tuning(self) -> Tuning { tune(@estimates(), @limits) }
 
 pub fn Worker.woke(edit self, cost: Span) { @wake_costs.add(cost) }
 
-pub fn Worker.arrived(edit self, at: Instant, count: Count) -> WakerAction {
+pub fn Worker.arrived(edit self, at: Instant, count: Count, tick: Tick) -> WakerAction {
   @traffic.note_arrived(at, count)
   match @phase {
     :awake | :spinning(_) => :nothing
@@ -99,10 +100,10 @@ pub fn Worker.arrived(edit self, at: Instant, count: Count) -> WakerAction {
         return @wake(at)
       }
 
-      deadline = min(at + hold, last_instant)
-      @add_to_batch(Batch { estimates: @estimates(), hold, deadline, missing: batch }, at, count)
+      empty = Batch { estimates: @estimates(), hold, deadline: last_instant, missing: batch }
+      @add_to_batch(empty, at, count, tick)
     }
-    :gathering(batch) => @add_to_batch(batch, at, count)
+    :gathering(batch) => @add_to_batch(batch, at, count, tick)
   }
 }
 
@@ -111,20 +112,27 @@ fn Worker.comes_too_soon(self, at: Instant) -> Bool {
   @woken_at is some(last) and at < last + time_between_wake_ups(@estimates(), @limits)
 }
 
-fn Worker.add_to_batch(edit self, batch: Batch, at: Instant, count: Count) -> WakerAction {
+fn Worker.add_to_batch(
+  edit self,
+  batch: Batch,
+  at: Instant,
+  count: Count,
+  tick: Tick,
+) -> WakerAction {
   // Reports can come out of order, so this event may be the oldest.
-  deadline = min(batch.deadline, at + batch.hold)
+  slack = batch.estimates.slack(@limits.delay_limit)
+  deadline = min(batch.deadline, deadline_for(at, batch.hold, slack, tick))
   if count >= batch.missing or at >= deadline { return @wake(at) }
   @phase = :gathering(Batch { ..batch, deadline, missing: batch.missing - count })
   :gather(deadline)
 }
 
 // Brings the batch's deadline forward, if an event that it has just taken can't be held that long.
-pub fn Worker.limit_hold(edit self, at: Instant, hold: Span) -> WakerAction {
+pub fn Worker.limit_hold(edit self, at: Instant, until: Instant) -> WakerAction {
   require @phase is :gathering(_)
 
   :gathering(batch) = @phase else never
-  deadline = min(batch.deadline, at + hold)
+  deadline = min(batch.deadline, until)
   if at >= deadline { return @wake(at) }
   @phase = :gathering(Batch { ..batch, deadline })
   :gather(deadline)
