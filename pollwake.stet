@@ -76,7 +76,7 @@ pub fn Governor.new(spin_allowance: Span, period: Period, timer_tick: Tick = 1) 
 pub fn Governor.add_source(edit self, limits: Limits) -> SourceId {
   claim @has(result) and not (old self).has(result)
 
-  @workers.push(Worker.new(limits))
+  @workers.push(Worker.new(limits, @timer_tick))
   @allowance.add_worker()
   SourceId { index: @workers.size - 1 }
 }
@@ -95,7 +95,7 @@ pub fn Governor.arrived(edit self, id: SourceId, at: Instant, count: Count = 1) 
 
   claim never allocates
 
-  @workers[id.index].arrived(at, count, @timer_tick)
+  @workers[id.index].arrived(at, count)
 }
 
 // Reports that the timer for a `:gather` has fired, and is no longer set. One that's early or out
@@ -154,7 +154,7 @@ pub fn Governor.add_worker(
 ) -> WorkerId {
   claim @has_worker(result) and not (old self).has_worker(result)
 
-  @workers.push(Worker.new_shared(waking_percent))
+  @workers.push(Worker.new_shared(waking_percent, @timer_tick))
   @allowance.add_worker()
   WorkerId { index: @workers.size - 1 }
 }
@@ -199,7 +199,7 @@ pub fn Governor.member_arrived(
   claim never allocates
 
   edit reported = find(edit @members, id) else return :nothing
-  reported.arrived(edit @workers[id.worker.index], at, count, @timer_tick)
+  reported.arrived(edit @workers[id.worker.index], at, count)
 }
 
 // Reports that a shared worker's timer has fired, as `timer_fired` does.

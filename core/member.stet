@@ -3,8 +3,8 @@
 // A worker can't visit its members when it falls asleep, since there may be very many. So it counts
 // its sleeps, and each member catches up when it's next reported.
 import ./traffic { Traffic }
-import ./tuning { MemberLimits, deadline_for, member_hold }
-import ./units { Count, Instant, Span, Tick }
+import ./tuning { MemberLimits, member_hold }
+import ./units { Count, Instant, Span }
 import ./worker { Batch, WakerAction, Worker }
 
 // A member's part in its worker's batch. `missing` more of its events would fill its largest batch.
@@ -25,24 +25,17 @@ pub type Member {
 
 pub fn Member.new(worker: Size, limits: MemberLimits) -> Member { Member { worker, limits } }
 
-pub fn Member.arrived(
-  edit self,
-  edit worker: Worker,
-  at: Instant,
-  count: Count,
-  tick: Tick,
-) -> WakerAction {
+pub fn Member.arrived(edit self, edit worker: Worker, at: Instant, count: Count) -> WakerAction {
   @catch_up(worker.sleeps)
   @traffic.note_arrived(at, count)
 
   // The worker answers as if there were no limits. If it would gather, this member's are applied.
-  action = worker.arrived(at, count, tick)
+  action = worker.arrived(at, count)
   :gathering(batch) = worker.phase else return action
   part = @part else @new_part(batch)
-  if count >= part.missing { return worker.limit_hold(at, until: at) }
+  if count >= part.missing { return worker.limit_hold(at, 0, @limits.delay_limit) }
   @part = Part { ..part, missing: part.missing - count }
-  slack = batch.estimates.slack(@limits.delay_limit)
-  worker.limit_hold(at, until: deadline_for(at, part.hold, slack, tick))
+  worker.limit_hold(at, part.hold, @limits.delay_limit)
 }
 
 fn Member.new_part(self, batch: Batch) -> Part {

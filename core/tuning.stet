@@ -1,5 +1,5 @@
 // Decides how long to spin and how many events to gather, from what's been learned of a source.
-import ./units { Instant, Span, Tick, last_instant }
+import ./units { Instant, Span, Tick, last_instant, longest_span }
 
 pub type Percent = Int where 1 <= it <= 100
 
@@ -23,7 +23,9 @@ pub data MemberLimits { delay_limit: Span, max_batch: Int where it >= 1 = Int.ma
 pub data Estimates { typical_gap: Span, typical_wake_cost: Span, slowest_wake_cost: Span }
 
 // How long an event can be held, and still leave time for a slow wake-up within its limit.
-pub fn Estimates.slack(self, delay_limit: Span) -> Int { delay_limit - @slowest_wake_cost }
+type Slack = Int where -longest_span <= it <= longest_span
+
+pub fn Estimates.slack(self, delay_limit: Span) -> Slack { delay_limit - @slowest_wake_cost }
 
 // What a source's traffic calls for.
 pub data Tuning {
@@ -77,13 +79,10 @@ pub fn member_hold(estimates: Estimates, limits: MemberLimits, own_gap: Span) ->
 // When to wake the worker for an event that came `at` this time. That's the end of its hold rounded
 // up to a tick, or the tick before if that would overrun its slack or the clock. A time that isn't
 // after `at` means at once.
-pub fn deadline_for(at: Instant, hold: Span, slack: Int, tick: Tick) -> Instant {
-  hold_ends = min(at + hold, last_instant)
-
-  // Every time is on a tick of 1 ns, so that needs no division.
-  if tick == 1 or hold == 0 { return hold_ends }
-  next_tick = hold_ends.round_up(tick)
-  if next_tick <= min(at + slack, last_instant) { next_tick } else { next_tick - tick }
+pub fn end_on_tick(at: Instant, hold: Span, slack: Slack, tick: Tick) -> Int {
+  if hold == 0 { return at }
+  latest = min(at + min(hold + tick - 1, slack), last_instant)
+  latest - latest % tick
 }
 
 // Wake-ups that are this far apart take `waking_percent` of the time.

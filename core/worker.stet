@@ -2,7 +2,7 @@
 import ./allowance { Allowance }
 import ./spins { Spins }
 import ./traffic { Traffic }
-import ./tuning { Estimates, Limits, Percent, Tuning, deadline_for, time_between_wake_ups, tune }
+import ./tuning { Estimates, Limits, Percent, Tuning, end_on_tick, time_between_wake_ups, tune }
 import ./units { Count, Instant, Span, Tick, last_instant, longest_span }
 import ./window { Window }
 
@@ -46,6 +46,7 @@ pub type Worker {
   // Whether it serves members, and not one source that has it to itself.
   pub readonly is_shared: Bool = false,
   pub readonly limits: Limits,
+  pub readonly tick: Tick,
   pub readonly traffic: Traffic = Traffic.new(),
   // Until they're measured, wake-ups are taken to be free, so nothing is held or spun.
   pub readonly wake_costs: Window = Window.new(0),
@@ -64,11 +65,11 @@ pub type Worker {
   pub readonly sleeps: Int = 0,
 }
 
-pub fn Worker.new(limits: Limits) -> Worker { Worker { limits } }
+pub fn Worker.new(limits: Limits, tick: Tick) -> Worker { Worker { limits, tick } }
 
 // A shared worker acts as that of one source with the loosest limits. Its members have their own.
-pub fn Worker.new_shared(waking_percent: Percent) -> Worker {
-  Worker { is_shared: true, limits: Limits { delay_limit: longest_span, waking_percent } }
+pub fn Worker.new_shared(waking_percent: Percent, tick: Tick) -> Worker {
+  Worker { is_shared: true, limits: Limits { delay_limit: longest_span, waking_percent }, tick }
 }
 
 pub fn Worker.estimates(self) -> Estimates {
@@ -83,7 +84,7 @@ pub fn Worker.tuning(self) -> Tuning { tune(@estimates(), @limits) }
 
 pub fn Worker.woke(edit self, cost: Span) { @wake_costs.add(cost) }
 
-pub fn Worker.arrived(edit self, at: Instant, count: Count, tick: Tick) -> WakerAction {
+pub fn Worker.arrived(edit self, at: Instant, count: Count) -> WakerAction {
   @traffic.note_arrived(at, count)
   match @phase {
     :awake | :spinning(_) => :nothing
@@ -101,9 +102,9 @@ pub fn Worker.arrived(edit self, at: Instant, count: Count, tick: Tick) -> Waker
       }
 
       empty = Batch { estimates: @estimates(), hold, deadline: last_instant, missing: batch }
-      @add_to_batch(empty, at, count, tick)
+      @add_to_batch(empty, at, count)
     }
-    :gathering(batch) => @add_to_batch(batch, at, count, tick)
+    :gathering(batch) => @add_to_batch(batch, at, count)
   }
 }
 
@@ -112,30 +113,30 @@ fn Worker.comes_too_soon(self, at: Instant) -> Bool {
   @woken_at is some(last) and at < last + time_between_wake_ups(@estimates(), @limits)
 }
 
-fn Worker.add_to_batch(
-  edit self,
-  batch: Batch,
-  at: Instant,
-  count: Count,
-  tick: Tick,
-) -> WakerAction {
+fn Worker.add_to_batch(edit self, batch: Batch, at: Instant, count: Count) -> WakerAction {
   // Reports can come out of order, so this event may be the oldest.
-  slack = batch.estimates.slack(@limits.delay_limit)
-  deadline = min(batch.deadline, deadline_for(at, batch.hold, slack, tick))
+  deadline = @deadline_with(batch, at, batch.hold, @limits.delay_limit)
   if count >= batch.missing or at >= deadline { return @wake(at) }
   @phase = :gathering(Batch { ..batch, deadline, missing: batch.missing - count })
   :gather(deadline)
 }
 
 // Brings the batch's deadline forward, if an event that it has just taken can't be held that long.
-pub fn Worker.limit_hold(edit self, at: Instant, until: Instant) -> WakerAction {
+pub fn Worker.limit_hold(edit self, at: Instant, hold: Span, delay_limit: Span) -> WakerAction {
   require @phase is :gathering(_)
 
   :gathering(batch) = @phase else never
-  deadline = min(batch.deadline, until)
+  deadline = @deadline_with(batch, at, hold, delay_limit)
   if at >= deadline { return @wake(at) }
   @phase = :gathering(Batch { ..batch, deadline })
   :gather(deadline)
+}
+
+// The batch's deadline, once it has an event with this time, hold and limit.
+inline fn Worker.deadline_with(self, batch: Batch, at: Instant, hold: Span, limit: Span) -> Int {
+  // Every time is on a tick of 1 ns, so that needn't pay for a division.
+  if @tick == 1 { return min(batch.deadline, at + hold) }
+  min(batch.deadline, end_on_tick(at, hold, batch.estimates.slack(limit), @tick))
 }
 
 pub fn Worker.timer_fired(edit self, now: Instant) -> WakerAction {
