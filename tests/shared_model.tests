@@ -1,6 +1,6 @@
 // Compares shared workers with sources that have their own, and with a plain version of gathering.
 import pollwake {
-  Estimates, Found, Governor, Limits, MemberId, MemberLimits, Percent, SourceId, WakerAction,
+  Estimates, Found, Governor, Limits, MemberId, MemberLimits, Percent, SourceId, Tick, WakerAction,
   WorkerAction,
 }
 import random { Rng }
@@ -53,13 +53,22 @@ fn Caller.limits(edit self) -> MemberLimits {
   }
 }
 
-fn Caller.governor(edit self) -> Governor {
-  Governor.new(spin_allowance: @pick([0, 20_000, 1_000_000]), period: 1_000_000)
+// Every run is made with the default tick, and again with a longer one.
+fn Caller.tick(edit self) -> Tick {
+  if each(false, true) { @pick([2, 7, 1000, 7000, 50_000, 50_000, 300_000, 1 << 55]) } else { 1 }
+}
+
+fn Caller.governor(edit self, timer_tick: Tick) -> Governor {
+  Governor.new(
+    spin_allowance: @pick([0, 20_000, 1_000_000]),
+    period: 1_000_000,
+    timer_tick: timer_tick,
+  )
 }
 
 test "a worker with one source answers as a source that has its own does" (seed: u64) {
   var caller = Caller { rng: random.new(seed) }
-  var alone = caller.governor(), sharing = copy alone
+  var alone = caller.governor(caller.tick()), sharing = copy alone
   (limits, waking_percent) = (caller.limits(), caller.pick([1, 10, 10, 100]))
   source = alone.add_source(Limits {
     delay_limit: limits.delay_limit,
@@ -101,6 +110,7 @@ type PlainEvent { source: Size, at: Int, hold: Int }
 // learner gets its own.
 type PlainWorker {
   waking_percent: Percent,
+  tick: Tick,
   governor: Governor,
   total: SourceId,
   learners: Governor = Governor.new(spin_allowance: 0, period: 1),
@@ -114,10 +124,10 @@ type PlainWorker {
   woken_at: Int? = none,
 }
 
-fn PlainWorker.new(take governor: Governor, waking_percent: Percent) -> PlainWorker {
+fn PlainWorker.new(take governor: Governor, waking_percent: Percent, tick: Tick) -> PlainWorker {
   total = governor.add_source(Limits { delay_limit: 0 })
   batch_estimates = governor.estimates(total)
-  PlainWorker { waking_percent, governor, total, batch_estimates }
+  PlainWorker { waking_percent, tick, governor, total, batch_estimates }
 }
 
 fn PlainWorker.add(edit self, limits: MemberLimits) {
@@ -160,12 +170,19 @@ fn PlainWorker.arrived(edit self, source: Size, at: Int, count: Int) -> WakerAct
   @batch.grow_by(count, event)
   own_events = @batch.count(other => other.source == source)
   if @batch.size >= @size() or own_events >= @sources[source].limits.max_batch { return @wake(at) }
-  @answer_at(at)
+  if event.hold == 0 { @wake(at) } else { @answer_at(at) }
 }
 
 fn PlainWorker.answer_at(edit self, now: Int) -> WakerAction {
-  deadline = @batch.map(event => event.at + event.hold).min() else return :nothing
+  earliest = @batch.map(event => event.at + event.hold).min() else return :nothing
+  var deadline = earliest.round_up(@tick)
+  while @batch.any(event => @is_overrun(event, deadline)) { deadline -= @tick }
   if now >= deadline { @wake(now) } else { :gather(deadline) }
+}
+
+fn PlainWorker.is_overrun(self, event: PlainEvent, deadline: Int) -> Bool {
+  wait = deadline + @batch_estimates.slowest_wake_cost - event.at
+  wait > @sources[event.source].limits.delay_limit
 }
 
 fn PlainWorker.wake(edit self, now: Int) -> WakerAction {
@@ -205,9 +222,10 @@ fn Caller.source(edit self, sources: Size) -> Size {
 
 test "a worker agrees with the plain version, as sources arrive, join and close" (seed: u64) {
   var caller = Caller { rng: random.new(seed) }
-  var governor = caller.governor(), members = List<MemberId>()
+  tick = caller.tick()
+  var governor = caller.governor(tick), members = List<MemberId>()
   waking_percent = caller.pick([1, 10, 10, 50])
-  var plain = PlainWorker.new(governor, waking_percent)
+  var plain = PlainWorker.new(governor, waking_percent, tick)
   worker = governor.add_worker(waking_percent)
   for _ in 0..reports {
     if members.size < 3 or caller.rng.below(100) == 0 {

@@ -17,6 +17,7 @@ type Arrival { at: Int, connection: Size }
 type EventLoop {
   governor: Governor,
   worker: WorkerId,
+  timer_tick: Int = 1,  // Its timer can only fire at multiples of this.
   connections: List<Connection> = [],
   // Whether it stops reporting arrivals whenever it may, as if it masked an interrupt.
   masks_arrivals: Bool,
@@ -56,7 +57,10 @@ fn EventLoop.obey(edit self, action: WakerAction, now: Int) {
       (@is_waking, @next_round) = (true, now + wake_cost)
       @wake_ups += 1
     }
-    :gather(deadline) => @timer = min(@timer else deadline, deadline)
+    :gather(deadline) => {
+      fires_at = deadline.round_up(@timer_tick)
+      @timer = min(@timer else fires_at, fires_at)
+    }
     :nothing => {}
   }
 }
@@ -121,4 +125,21 @@ test "64 connections and a control channel wake their worker for under a tenth o
 
   // The last spin may run into an eleventh period.
   expect event_loop.spin_time <= 10 * 2 * millisecond + 5 * wake_cost
+}
+
+test "every limit is met on a timer wheel, even one whose tick is longer than the limits" {
+  timer_tick = each(7, 50, 1000) * microsecond
+  var governor = Governor.new(2 * millisecond, 10 * millisecond, timer_tick)
+  worker = governor.add_worker()
+  var event_loop = EventLoop { governor, worker, timer_tick, masks_arrivals: each(false, true) }
+  mean_gap = each(128, 640) * microsecond
+  for _ in 0..64 { event_loop.connect(connection_limit, mean_gap) }
+  for limit in [control_limit, 30 * microsecond] {
+    event_loop.connect(limit, mean_gap: millisecond)
+  }
+
+  var rng = random.new(1)
+  event_loop.run(event_loop.random_arrivals(edit rng))
+  expect event_loop.longest_overrun == 0 and event_loop.queued.is_empty()
+  if timer_tick < connection_limit { expect event_loop.wake_ups * wake_cost < run_time / 10 }
 }
