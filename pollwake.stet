@@ -57,6 +57,7 @@ pub type Governor {
   internal readonly timer_tick: Tick,
 }
   claim @allowance.accounts.size == @workers.size
+  claim every worker in @workers { worker.tick == @timer_tick }
   claim every key: Key {
     if @members.get(key) is some(open) {
       open.worker < @workers.size and open.fits(@workers[open.worker])

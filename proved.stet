@@ -6,11 +6,11 @@ import ./core/allowance { unused_shares_add_up }
 import ./core/worker { Phase, Worker }
 import ./core/spins { Outcome }
 import ./core/member { Member }
-import ./core/tuning { member_hold, time_between_wake_ups, tune }
+import ./core/tuning { member_hold, rounded, time_between_wake_ups, tune }
 import ./core/units { last_instant, longest_span }
 import ./pollwake {
   Count, Estimates, Found, Governor, Instant, Limits, MemberId, MemberLimits, Mode, Percent, Period,
-  SourceId, Span, Tuning, WakerAction, WorkerAction, WorkerId,
+  SourceId, Span, Tick, Tuning, WakerAction, WorkerAction, WorkerId,
 }
 
 // While events wait for a sleeping worker, every answer either wakes it or gives a deadline that
@@ -29,6 +29,7 @@ pub fn no_event_waits_too_long(edit governor: Governor, limits: Limits, calls: [
     invariant match governor.workers[watched.index].phase {
       :asleep => is_asleep and due is none
       :gathering(batch) => is_asleep
+        and batch.estimates.slowest_wake_cost == time_to_wake
         and batch.hold + time_to_wake <= limits.delay_limit
         and batch.deadline == deadline
         and due is some(latest)
@@ -66,6 +67,28 @@ pub fn no_event_waits_too_long(edit governor: Governor, limits: Limits, calls: [
     }
 
     if due is some(latest) and deadline > latest { return false }
+  }
+
+  true
+}
+
+// Every `:gather` deadline, for any worker, is a multiple of the tick that the Governor was given.
+pub fn deadlines_fall_on_ticks(allowance: Span, period: Period, tick: Tick, calls: [Call]) -> Bool {
+  claim result
+
+  var governor = Governor.new(allowance, period, tick)
+  for call in calls {
+    invariant governor.timer_tick == tick
+
+    var answer = WakerAction.nothing
+    match call {
+      :arrived(source, at, count) if has(governor, source.worker()) =>
+        answer = arrived(edit governor, source, at, count)
+      :timer_fired(id, now) if has(governor, id) => answer = timer_fired(edit governor, id, now)
+      else => make_call(edit governor, call)
+    }
+
+    if answer is :gather(deadline) and deadline % tick != 0 { return false }
   }
 
   true

@@ -5,7 +5,7 @@
 import ./traffic { Traffic }
 import ./tuning { MemberLimits, member_hold }
 import ./units { Count, Instant, Span }
-import ./worker { Batch, WakerAction, Worker }
+import ./worker { Batch, WakerAction, Worker, follows_arrival }
 
 // A member's part in its worker's batch. `missing` more of its events would fill its largest batch.
 pub data Part { hold: Span, missing: Int where it >= 1 }
@@ -26,6 +26,8 @@ pub type Member {
 pub fn Member.new(worker: Size, limits: MemberLimits) -> Member { Member { worker, limits } }
 
 pub fn Member.arrived(edit self, edit worker: Worker, at: Instant, count: Count) -> WakerAction {
+  claim follows_arrival(old worker.phase, worker.phase, result)
+
   @catch_up(worker.sleeps)
   @traffic.note_arrived(at, count)
 

@@ -80,9 +80,33 @@ pub fn member_hold(estimates: Estimates, limits: MemberLimits, own_gap: Span) ->
 // up to a tick, or the tick before if that would overrun its slack or the clock. A time that isn't
 // after `at` means at once.
 pub fn end_on_tick(at: Instant, hold: Span, slack: Slack, tick: Tick) -> Int {
+  claim result <= at or (is_on_tick(result, tick) and result <= min(at + slack, last_instant))
+  claim if 0 < hold <= slack {
+    result == rounded(at + hold, min(at + slack, last_instant), tick)
+  }
+
   if hold == 0 { return at }
   latest = min(at + min(hold + tick - 1, slack), last_instant)
   latest - latest % tick
+}
+
+pub spec fn is_on_tick(time: Int, tick: Tick) -> Bool {
+  opaque
+
+  claim result or tick > 1
+
+  time % tick == 0
+}
+
+// A time rounded up to a tick. If that's past `latest`, it's the last tick that isn't.
+pub spec fn rounded(time: Int, latest: Int, tick: Tick) -> Int {
+  opaque
+
+  claim result <= latest
+  claim if tick == 1 { result == min(time, latest) }
+
+  next_tick = time.ceil_div(tick) * tick
+  if next_tick <= latest { next_tick } else { latest.floor_div(tick) * tick }
 }
 
 // Wake-ups that are this far apart take `waking_percent` of the time.

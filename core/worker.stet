@@ -2,7 +2,9 @@
 import ./allowance { Allowance }
 import ./spins { Spins }
 import ./traffic { Traffic }
-import ./tuning { Estimates, Limits, Percent, Tuning, end_on_tick, time_between_wake_ups, tune }
+import ./tuning {
+  Estimates, Limits, Percent, Tuning, end_on_tick, is_on_tick, rounded, time_between_wake_ups, tune,
+}
 import ./units { Count, Instant, Span, Tick, last_instant, longest_span }
 import ./window { Window }
 
@@ -64,6 +66,7 @@ pub type Worker {
   // How many times it has been told to sleep. Each sleep has at most one batch.
   pub readonly sleeps: Int = 0,
 }
+  claim if @phase is :gathering(batch) { is_on_tick(batch.deadline, @tick) }
 
 pub fn Worker.new(limits: Limits, tick: Tick) -> Worker { Worker { limits, tick } }
 
@@ -85,6 +88,8 @@ pub fn Worker.tuning(self) -> Tuning { tune(@estimates(), @limits) }
 pub fn Worker.woke(edit self, cost: Span) { @wake_costs.add(cost) }
 
 pub fn Worker.arrived(edit self, at: Instant, count: Count) -> WakerAction {
+  claim follows_arrival(old @phase, @phase, result)
+
   @traffic.note_arrived(at, count)
   match @phase {
     :awake | :spinning(_) => :nothing
@@ -108,12 +113,27 @@ pub fn Worker.arrived(edit self, at: Instant, count: Count) -> WakerAction {
   }
 }
 
+// An arrival cancels a last check, and either wakes a sleeping worker or gives its batch's
+// deadline.
+pub spec fn follows_arrival(before: Phase, after: Phase, action: WakerAction) -> Bool {
+  match action {
+    :wake => before is :asleep | :gathering(_) and after is :awake
+    :gather(deadline) => before is :asleep | :gathering(_)
+      and after is :gathering(batch)
+      and batch.deadline == deadline
+    :nothing => before is not :asleep | :gathering(_)
+      and after == if before is :checking { Phase.awake } else { before }
+  }
+}
+
 // Whether waking for an event `at` this time would take more than `waking_percent` of the time.
 fn Worker.comes_too_soon(self, at: Instant) -> Bool {
   @woken_at is some(last) and at < last + time_between_wake_ups(@estimates(), @limits)
 }
 
 fn Worker.add_to_batch(edit self, batch: Batch, at: Instant, count: Count) -> WakerAction {
+  proved require is_on_tick(batch.deadline, @tick) or batch.deadline == last_instant
+
   // Reports can come out of order, so this event may be the oldest.
   deadline = @deadline_with(batch, at, batch.hold, @limits.delay_limit)
   if count >= batch.missing or at >= deadline { return @wake(at) }
@@ -134,6 +154,13 @@ pub fn Worker.limit_hold(edit self, at: Instant, hold: Span, delay_limit: Span) 
 
 // The batch's deadline, once it has an event with this time, hold and limit.
 inline fn Worker.deadline_with(self, batch: Batch, at: Instant, hold: Span, limit: Span) -> Int {
+  spec slack = batch.estimates.slack(limit)
+
+  claim if hold == 0 { result == min(batch.deadline, at) }
+  claim if 0 < hold <= slack {
+    result == min(batch.deadline, rounded(at + hold, min(at + slack, last_instant), @tick))
+  }
+
   // Every time is on a tick of 1 ns, so that needn't pay for a division.
   if @tick == 1 { return min(batch.deadline, at + hold) }
   min(batch.deadline, end_on_tick(at, hold, batch.estimates.slack(limit), @tick))

@@ -66,6 +66,7 @@ fn Call.is_report_for(self, worker: AnyWorker) -> Bool {
 }
 
 fn make_call(edit governor: Governor, call: Call) {
+  claim governor.timer_tick == old governor.timer_tick
   claim governor.members.revives_nothing(old governor.members)
   claim every worker: AnyWorker {
     is_unaffected(old governor, governor, worker) or call.is_report_for(worker)

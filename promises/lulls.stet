@@ -91,15 +91,54 @@ fn History.is_answered_rightly(
   prove is_in_vain == (is_too_soon and before.spins.mostly_failed())
   spec gathers = @is_in_lull and (not @spun_in_full or is_in_vain)
   prove if @is_in_lull and not gathers and after.tuning().spin > 0 { action is :wake }
-  prove if gathers and source is :lone(_) { action == gather_if_room(after.tuning(), at, count) }
+  slack = delay_limit(governor, source) - estimates(governor, @worker).slowest_wake_cost
+  tick = governor.timer_tick
+  prove tick == after.tick
+  spec tuning = after.tuning()
+  spec workers_latest = min(at + after.estimates().slack(after.limits.delay_limit), last_instant)
+  spec latest = min(at + slack, last_instant)
+  spec workers_tick = rounded(at + tuning.hold, workers_latest, tick)
+  spec has_room = tuning.hold > 0 and count < tuning.batch and at < workers_tick
+  prove if source is :lone(_) { latest == workers_latest }
+  prove if gathers and source is :lone(_) {
+    if has_room {
+      action is :gather(deadline) and deadline == workers_tick
+    } else {
+      action is :wake
+    }
+  }
+
+  prove if gathers and source is :lone(_) {
+    action == gather_if_room(tuning, slack, tick, at, count)
+  }
+
+  proof if gathers and source is :member(id) {
+    spec member = open_member(governor, id)
+    spec hold = own_hold(after, member)
+    spec own_tick = rounded(at + hold, latest, tick)
+    prove slack == after.estimates().slack(member.limits.delay_limit) and latest <= workers_latest
+    prove has_room or action is :wake
+    prove if hold == 0 or count >= member.limits.max_batch { action is :wake }
+    prove if action is :gather(deadline) {
+      at < deadline and deadline == min(workers_tick, own_tick)
+    }
+
+    prove if has_room and hold > 0 and count < member.limits.max_batch and at < own_tick {
+      action is :gather(_)
+    }
+
+    rounding_keeps_order(at + tuning.hold, workers_latest, at + hold, latest, tick)
+    prove min(workers_tick, own_tick) == rounded(at + limited(after, member).hold, latest, tick)
+  }
+
   prove if gathers and source is :member(id) {
-    action == gather_if_room(limited(after, open_member(governor, id)), at, count)
+    action == gather_if_room(limited(after, open_member(governor, id)), slack, tick, at, count)
   }
 
   expected: WakerAction = if @spun_in_full and not is_in_vain {
     :wake
   } else {
-    gather_if_room(first_tuning(governor, source, @waking_percent), at, count)
+    gather_if_room(first_tuning(governor, source, @waking_percent), slack, tick, at, count)
   }
 
   if action is :wake { @woken_at = at }
@@ -126,18 +165,28 @@ spec fn loosest(waking_percent: Percent) -> Limits {
   Limits { delay_limit: longest_span, waking_percent }
 }
 
+spec fn own_hold(worker: Worker, member: Member) -> Span {
+  member_hold(worker.estimates(), member.limits, member.traffic.typical_gap())
+}
+
 spec fn limited(worker: Worker, member: Member) -> Tuning {
-  own_hold = member_hold(worker.estimates(), member.limits, member.traffic.typical_gap())
   tuning = worker.tuning()
   Tuning {
     ..tuning,
     batch: min(tuning.batch, member.limits.max_batch),
-    hold: min(tuning.hold, own_hold),
+    hold: min(tuning.hold, own_hold(worker, member)),
   }
 }
 
 fn open_member(governor: Governor, id: MemberId) -> Member {
   governor.members.get(id.key) else panic("the member is open")
+}
+
+fn delay_limit(governor: Governor, source: Source) -> Span {
+  match source {
+    :lone(id) => governor.workers[id.index].limits.delay_limit
+    :member(id) => open_member(governor, id).limits.delay_limit
+  }
 }
 
 // The batch and hold for a source's event, if it's the first of a batch.
@@ -174,7 +223,35 @@ fn member_tuning(
 }
 
 // There's no room to gather events that fill a batch by themselves, or can't be held for any time.
-fn gather_if_room(tuning: Tuning, at: Instant, count: Count) -> WakerAction {
-  deadline = min(at + tuning.hold, last_instant)
-  if count < tuning.batch and at < deadline { :gather(deadline) } else { :wake }
+fn gather_if_room(
+  tuning: Tuning,
+  slack: Int,
+  tick: Tick,
+  at: Instant,
+  count: Count,
+) -> WakerAction {
+  if count >= tuning.batch or tuning.hold == 0 { return :wake }
+  deadline = tick_for(at + tuning.hold, min(at + slack, last_instant), tick)
+  if at < deadline { :gather(deadline) } else { :wake }
+}
+
+// A deadline is rounded up, unless that's too late for the delay limit or the clock.
+fn tick_for(time: Int, latest: Int, tick: Tick) -> Int {
+  claim result == rounded(time, latest, tick)
+
+  next_tick = time.round_up(tick)
+  if next_tick <= latest { next_tick } else { latest - latest.floor_mod(tick) }
+}
+
+// The code rounds the worker's hold and the member's apart, which is the same as rounding the
+// least.
+proof fn rounding_keeps_order(
+  time: Int,
+  latest: Int,
+  other_time: Int,
+  other_latest: Int,
+  tick: Tick,
+) {
+  claim min(rounded(time, latest, tick), rounded(other_time, other_latest, tick))
+    == rounded(min(time, other_time), min(latest, other_latest), tick)
 }

@@ -26,6 +26,7 @@ spec fn Stretch.is_granted_to(self, worker: Worker) -> Bool {
 pub fn spinning_stays_within_allowance(
   allowance: Span,
   period: Period,
+  tick: Tick,
   period_start: Instant,
   calls: [Call],
 ) -> Bool {
@@ -34,7 +35,7 @@ pub fn spinning_stays_within_allowance(
   claim result
 
   period_end = period_start + period
-  var governor = Governor.new(allowance, period), spins = List<Stretch>(), granted = 0
+  var governor = Governor.new(allowance, period, tick), spins = List<Stretch>(), granted = 0
   for call in calls {
     invariant spins.size == governor.workers.size
     invariant every index, worker in governor.workers { spins[index].is_granted_to(worker) }
@@ -138,13 +139,14 @@ fn Ledger.share_at(self, id: AnyWorker, now: Instant) -> Int {
 pub fn borrowing_leaves_time_for_the_others(
   allowance: Span,
   period: Period,
+  tick: Tick,
   calls: [Call],
 ) -> ProofOnly<Bool> {
   require allowance > 0
 
   claim result
 
-  var governor = Governor.new(allowance, period), ledger = Ledger { allowance, period }
+  var governor = Governor.new(allowance, period, tick), ledger = Ledger { allowance, period }
   spec var is_fair = true
   for call in calls {
     :polled(poll, now) = call else {
@@ -173,6 +175,7 @@ pub fn borrowing_leaves_time_for_the_others(
 pub fn a_worker_gets_its_share(
   allowance: Span,
   period: Period,
+  tick: Tick,
   watched: AnyWorker,
   calls: [Call],
 ) -> Bool {
@@ -180,7 +183,7 @@ pub fn a_worker_gets_its_share(
 
   claim result
 
-  var governor = Governor.new(allowance, period), ledger = Ledger { allowance, period }
+  var governor = Governor.new(allowance, period, tick), ledger = Ledger { allowance, period }
   var spinning_since: Instant? = none, is_checking = false
   for call in calls {
     invariant match idle_phase(governor, watched) {
