@@ -22,8 +22,6 @@
 16. A tick of 1 ns, which is the default, changes no answer.
 
 ## Other rules
-- A `:gather` deadline is rounded up to the timer's tick, for every worker, and the rounded one is the batch's deadline. A full batch, or an event whose hold is 0, still wakes the worker at once. `:spin` deadlines and a tuning's hold aren't rounded.
-- If the next tick is past the clock's last reading, the deadline is the tick before, as it is for a delay limit.
 - A mode doesn't depend on the tick. So it can read gathered while a coarse tick has most events woken at once.
 - Adding a source doesn't cancel a last check that's under way. Only an arrival does.
 - A shared worker's mode follows from its estimates and waking percent alone. So it reads gathered even if every source's limit is too tight to gather, where a source with a worker to itself reads immediate.

@@ -57,6 +57,23 @@ Two things can cost a worker its spinning:
 
 A report does a constant amount of work. We measured 7 to 25 ns with a thousand sources, and 25 to 260 ns with a million, where it's slowest if they're visited in a scattered order.
 
+## Timers that tick
+If your timers can only fire at multiples of some length, as on a wheel, give that length as `timer_tick`. It has the same range as the period, from 1 ns to 2^55 ns, and is 1 ns by default. It applies to all the Governor's workers, shared or not.
+
+```stet
+var governor = Governor.new(
+  spin_allowance: 2 * millisecond,
+  period: 10 * millisecond,
+  timer_tick: 50 * microsecond,
+)
+```
+
+Every `:gather` deadline is then a multiple of the tick on your clock, so you needn't round it.
+- **A deadline is rounded up to the next tick,** unless it's already on one. An event at 1,000 us with a hold of 80 us is gathered until 1,100. That's the batch's deadline, so an arrival or a timer before it leaves the batch gathering.
+- **Delay limits come first.** If that tick leaves no time for the slowest recent wake-up within an event's limit, or is past the clock's last reading, the deadline is the tick before. If that isn't after the event's time, the worker is woken at once. With wake-ups of 5 us, the event above is gathered until 1,050 if its limit is 100 us. So a tight limit can cost more wake-ups than `waking_percent` asks for.
+- A full batch still wakes the worker at once, and so does an event whose hold is 0.
+- `:spin` deadlines aren't rounded, and nor is the hold that `tuning` gives.
+
 ## One worker for many sources
 An event loop adds one worker, and each of its connections as a *member* of it, with its own delay limit and largest batch. The worker learns, spins and makes its last check as one source would that got all their reports. It has one batch, one timer and one share of the allowance.
 
@@ -103,7 +120,7 @@ loop {
 - 2 × (size − 1) × the batch's gap
 - 2 × (its `max_batch` − 1) × its own typical gap.
 
-Gaps count as at least 1 ns, and the hold is 0 if the batch's gap exceeds the slack. The deadline is the earliest of each event's time plus its member's hold. The worker is woken at that deadline, when the batch reaches its size, or when one member's events in it reach that member's `max_batch`.
+Gaps count as at least 1 ns, and the hold is 0 if the batch's gap exceeds the slack. The deadline is the earliest of each event's time plus its member's hold, [rounded to a tick](#timers-that-tick). The worker is woken at that deadline, when the batch reaches its size, or when one member's events in it reach that member's `max_batch`.
 
 **Joining and closing.** You can add a member at any time. Report its arrivals from the start, including any events that it already has, since the worker may be past its last check. `close(member)` leaves the batch's deadline and count as they are, and closing twice is harmless. A later arrival for it is answered `:nothing` and wakes nobody, but a round may still list it, and those events count for the worker. Workers aren't removed.
 
@@ -122,15 +139,16 @@ The mode is still polling, and the worker still spins after each wake-up, so it'
 We simulated three events 100 ns apart every 15 us, with wake-ups of 5 us. Waking and spinning each take about 4% of the time if a poll takes 100 ns. They take 9% to 10% if the worker is fast enough to report an empty poll between the events, since each event then pays a spin.
 
 ## What's proved
-Those in bold hold for every sequence of calls, including calls for other sources and workers. Each is proved of a Governor's answers, by a function that plays the caller. **They all hold for an event loop's shared worker too,** with a round as its poll, while members arrive, join and close.
+Those in bold hold for every sequence of calls, including calls for other sources and workers, and for any timer tick. Each is proved of a Governor's answers, by a function that plays the caller. **They all hold for an event loop's shared worker too,** with a round as its poll, while members arrive, join and close.
 
 In [proved.stet](proved.stet), [promises/members.stet](promises/members.stet) and [promises/lulls.stet](promises/lulls.stet):
 - **No event is scheduled to wait past its own source's delay limit.** An event that's reported on an open source for a sleeping worker either wakes it or gets a deadline, and a timer at that deadline wakes it. The deadline leaves time, within the limit, for the slowest of the last 15 wake-ups that were reported before its batch began. A slower wake-up than those can overrun the limit. The deadline still stands if the source then closes.
+- **Every `:gather` deadline is a multiple of the timer tick.**
 - **A wake-up has been ordered once an open source's `max_batch` events are reported for its sleeping worker.** That doesn't limit the size of one report, or what arrives while the worker is waking or awake, so a queue needs room for those too.
 - **A worker is woken at most once each time it sleeps,** and only after an arrival has been reported.
 - **A worker is told to sleep exactly when its last check is empty,** with no arrival reported on any of its open sources since it was told to make it. It's up to you that a round polls them all.
 - **A worker whose traffic has stopped is told to make its last check.** From its first empty poll, it's never told to spin for longer than five times the slowest wake-up that has been reported for it.
-- **Polling resumes after a lull, unless most of the recent spins failed and the event comes too soon.** With that one exception, if a worker spun for as long as `tuning` asked before it slept, and its mode is still polling, the next event wakes it at once. In that exception, or if its spin was cut short, the event is gathered for `tuning`'s hold, unless its report fills a batch or there's no time to hold it. The typical cost is the one that `estimates` gives. For a member, the batch and hold are those under Gathering above.
+- **Polling resumes after a lull, unless most of the recent spins failed and the event comes too soon.** With that one exception, if a worker spun for as long as `tuning` asked before it slept, and its mode is still polling, the next event wakes it at once. In that exception, or if its spin was cut short, the event is gathered for `tuning`'s hold, [rounded to a tick](#timers-that-tick), unless its report fills a batch or there's no time to hold it. The typical cost is the one that `estimates` gives. For a member, the batch and hold are those under Gathering above.
 - **A member is open until it's closed, and its id never stands for another source after that.**
 
 In [promises/threads.stet](promises/threads.stet):
@@ -151,6 +169,7 @@ In [core/window.stet](core/window.stet) and [pollwake.stet](pollwake.stet):
 - Turning arrivals and polls into gaps is tested by examples, against a plain version, and on evenly spaced events that are reported in groups or out of order.
 - The choice of mode, spin, batch and hold, within the limits above, is tested by examples and on simulated traffic. So are the effort that's saved on short bursts, and how evenly busy sources split spare time. Each workload runs with every arrival reported, and again with none reported while the worker polls.
 - A shared worker's exact answers and its members' gaps are tested against a plain version, on random reports. One with a single member is compared in the same way with a source that has its own worker. The effort that it saves is only simulated.
+- Which tick a deadline falls on is only proved for the first event after a polling worker's lull. Otherwise it's tested by examples and against the plain version, and an event loop is simulated on a timer wheel. That a tick of 1 ns changes no answer is tested in the same ways.
 - That closed members' memory is reused is tested, and the work that calls take is only measured.
 - `allowance_left` is tested by examples.
 - Both demos are tested under simulated interleavings, and so is a caller with two senders and a timer of its own.
