@@ -139,28 +139,28 @@ The mode is still polling, and the worker still spins after each wake-up, so it'
 We simulated three events 100 ns apart every 15 us, with wake-ups of 5 us. Waking and spinning each take about 4% of the time if a poll takes 100 ns. They take 9% to 10% if the worker is fast enough to report an empty poll between the events, since each event then pays a spin.
 
 ## What's proved
-Those in bold hold for every sequence of calls, including calls for other sources and workers, and for any timer tick. Each is proved of a Governor's answers, by a function that plays the caller. **They all hold for an event loop's shared worker too,** with a round as its poll, while members arrive, join and close.
+The rules in bold are proved of a Governor's answers, for any timer tick and every sequence of calls, including calls for other sources and workers. They hold for an event loop's shared worker too, with a round as its poll, while its members get events, join and close.
 
 In [proved.stet](proved.stet), [promises/members.stet](promises/members.stet) and [promises/lulls.stet](promises/lulls.stet):
-- **No event is scheduled to wait past its own source's delay limit.** An event that's reported on an open source for a sleeping worker either wakes it or gets a deadline, and a timer at that deadline wakes it. The deadline leaves time, within the limit, for the slowest of the last 15 wake-ups that were reported before its batch began. A slower wake-up than those can overrun the limit. The deadline still stands if the source then closes.
+- **No event is scheduled to wait past its own source's delay limit.** An event that's reported on an open source for a sleeping worker either wakes it or gets a deadline, and a timer at that deadline wakes it, even if the source has closed by then. The deadline leaves time, within the limit, for the slowest of the last 15 wake-ups that were reported before its batch began. The [real wait](#whats-up-to-you) can be longer.
 - **Every `:gather` deadline is a multiple of the timer tick.**
 - **A wake-up has been ordered once an open source's `max_batch` events are reported for its sleeping worker.** That doesn't limit the size of one report, or what arrives while the worker is waking or awake, so a queue needs room for those too.
 - **A worker is woken at most once each time it sleeps,** and only after an arrival has been reported.
 - **A worker is told to sleep exactly when its last check is empty,** with no arrival reported on any of its open sources since it was told to make it. It's up to you that a round polls them all.
-- **A worker whose traffic has stopped is told to make its last check.** From its first empty poll, it's never told to spin for longer than five times the slowest wake-up that has been reported for it.
-- **Polling resumes after a lull, unless most of the recent spins failed and the event comes too soon.** With that one exception, if a worker spun for as long as `tuning` asked before it slept, and its mode is still polling, the next event wakes it at once. In that exception, or if its spin was cut short, the event is gathered for `tuning`'s hold, [rounded to a tick](#timers-that-tick), unless its report fills a batch or there's no time to hold it. The typical cost is the one that `estimates` gives. For a member, the batch and hold are those under Gathering above.
+- **A worker whose traffic has stopped is told to make its last check.** From its first empty poll, it's never told to spin for longer than five times the slowest wake-up that has ever been reported for it.
+- **After a lull, the first event wakes a worker at once if its mode is still polling.** That's its mode once the event is counted, so the lull itself can change it. There are two exceptions: the worker was refused spinning time just before it slept, or most of its recent [spins failed](#when-spins-fail) and the event comes too soon. Then the event is gathered for its hold, [rounded to a tick](#timers-that-tick), unless its report fills a batch or there's no time to hold it.
 - **A member is open until it's closed, and its id never stands for another source after that.**
 
 In [promises/threads.stet](promises/threads.stet):
-- **No event is stranded.** However the senders, the timer and the worker interleave, and however late or out of order they obey their answers, the worker never sleeps beside an open source's queued event unless a report or a wake-up is on its way, or the timer is set, or about to be, for no later than the last deadline given. That's for callers that follow the tables above, with a wake-up that's remembered and a timer that's never canceled or postponed.
+- **No event is stranded.** If a worker is asleep while an open source has an event queued, then a report or a wake-up is on its way, or the timer is set, or about to be, for no later than the last deadline given. That holds however the threads interleave, and however late they obey their answers. It needs you to follow [the rules for callers](#using-it), with a wake-up that's remembered and a timer that's never canceled or postponed.
 
 In [promises/sharing.stet](promises/sharing.stet):
-- **The spinning time granted in a period never exceeds the allowance.** A `:spin` counts from its poll to its deadline, apart from time that its worker had just been given. That holds even if a clock runs backward.
+- **The spinning time granted in a period never exceeds the allowance,** even if a clock runs backward. A `:spin` counts from its poll to its deadline, unless it only repeats the grant that its worker is still in. Periods start at multiples of their length on your clock, so a stretch of that length across two of them can hold up to twice the allowance.
 - **A worker that takes more than its equal share leaves time for the others:** the total of their unused shares, in proportion to how much of the period remains. That time is held for them together, so one of them may find that another has had it.
-- **A worker that wants to spin gets its equal share,** however many sources it has, unless the period or the whole allowance has run out. A worker that's added after a period's first grant has no share until the next, and a poll that's timed in an earlier period than the latest grant gets no new time.
+- **A worker gets the spin that its traffic calls for, up to its equal share, while the period and the allowance last.** The others can use up the allowance first, so the same worker may get nothing in every period. A worker has one share however many sources it has, and if it's added after a period's first grant, it has none until the next period. A poll that's timed in an earlier period than the latest grant gets no new time.
 
 In [core/window.stet](core/window.stet) and [pollwake.stet](pollwake.stet):
-- The median and the longest that are kept of the last 15 measurements are those that sorting them would give.
+- The median and the longest of the last 15 measurements are worked out correctly. Until there are 15, the missing wake-ups count as free, and the missing gaps as 2^55 ns.
 - Reports and closing don't allocate memory.
 - An arrival for a closed member is answered `:nothing`, and changes nothing.
 - Every deadline is within the clock's range, so it can be passed back as a time.
@@ -171,7 +171,13 @@ In [core/window.stet](core/window.stet) and [pollwake.stet](pollwake.stet):
 - A shared worker's exact answers and its members' gaps are tested against a plain version, on random reports. One with a single member is compared in the same way with a source that has its own worker. The effort that it saves is only simulated.
 - Which tick a deadline falls on is only proved for the first event after a polling worker's lull. Otherwise it's tested by examples and against the plain version, and an event loop is simulated on a timer wheel. That a tick of 1 ns changes no answer is tested in the same ways.
 - That closed members' memory is reused is tested, and the work that calls take is only measured.
+- That the typical gap and wake-up cost are the medians of the last 15 is tested by examples and against a plain version.
 - `allowance_left` is tested by examples.
 - Both demos are tested under simulated interleavings, and so is a caller with two senders and a timer of its own.
 
-Each report checks at run time that its worker's number is in range and of the right kind, and panics if it isn't, but can't otherwise tell an id of another Governor. A round checks whose members it lists, and adding a member checks that the memory it reuses is vacant. Whether your timers and wake-ups are really on time is up to your system.
+Some things are checked at run time, and panic if they're wrong: that your numbers and a round's total are in range, that an id's worker exists and is of the right kind, that a round lists only its own worker's members, and that the memory a new member reuses is vacant.
+
+## What's up to you
+- The proofs are about deadlines, and an event's real wait can still pass its limit. That happens if its report or your timer is late, if a wake-up is slower than the recent ones or than the limit, or if a worker that's awake is slow to poll.
+- A `:gather` deadline may already have passed when you get it, as after a late report. Fire the timer at once then, since waiting for a wheel's next tick can overrun the limit.
+- Use an id only with the Governor that gave it. Another one may take it for one of its own.
