@@ -1,6 +1,7 @@
 // Checks the time that workers really spin. It's more than they're granted, since the last poll of
 // a grant ends after its deadline.
 import pollwake { Governor }
+import random { Rng }
 import ./simulation { Load, Simulation, Source }
 
 const us = pollwake.microsecond
@@ -45,4 +46,54 @@ test "two busy workers beside an idle one split the allowance" {
   simulation.run()
   expect simulation.most_spun() <= 2200 * us
   expect simulation.workers.all(worker => worker.mean_spun() >= 700 * us)
+}
+
+fn pick(edit rng: Rng, choices: [Int]) -> Int { choices[rng.below(choices.size)] }
+
+fn random_load(edit rng: Rng) -> Load {
+  Load {
+    gap: rng.between(200, 4 * us),
+    is_random: rng.chance(0.5),
+    start: rng.below(10 * us),
+    delay_limit: pick(edit rng, [5 * us, 20 * us, 200 * us]),
+    is_shared: rng.chance(0.5),
+    poll_time: pick(edit rng, [20, 99, 100, rng.between(1, 100)]),
+    reports_every_poll: rng.chance(0.2),
+  }
+}
+
+// README.md gives this limit. It's 30 of the slowest polls.
+const least_per_worker = 3 * us
+
+test "workers spin at most a tenth over the allowance, whatever their traffic" (seed: u64) {
+  var rng = random.new(seed)
+  busy = pick(edit rng, [1, 1, 2, 3, 8])
+  period = rng.between(least_per_worker, pick(edit rng, [20 * us, 200 * us, 2000 * us]))
+  allowance =
+    busy * rng.between(least_per_worker, max(period / pick(edit rng, [1, 30]), least_per_worker))
+  var simulation = Simulation.new(allowance, period, periods: 4000 * us / period + 1, seed: seed)
+  for _ in 0..busy { simulation.add(random_load(edit rng)) }
+  simulation.add_idle(pick(edit rng, [0, 1, 2, 10, 1000]))
+  simulation.run()
+  expect simulation.most_spun() <= allowance + allowance / 10
+}
+
+test "busy workers get their own shares, and most of what idle ones leave" (seed: u64) {
+  var rng = random.new(seed)
+  (busy, idle) = (pick(edit rng, [1, 2, 3]), pick(edit rng, [1, 2, 10, 1000]))
+  allowance = busy * rng.between(50 * us, 500 * us)
+  var simulation = Simulation.new(allowance, period: 2000 * us, seed: seed)
+  for _ in 0..busy {
+    simulation.add(Load {
+      ..random_load(edit rng),
+      gap: rng.between(1500, 4 * us),
+      is_random: false,
+    })
+  }
+
+  simulation.add_idle(idle)
+  simulation.run()
+  share = allowance / (busy + idle)
+  expect simulation.workers.all(worker => worker.mean_spun() >= share)
+  expect simulation.workers.sum(worker => worker.mean_spun() - share) > idle * share / 2
 }
