@@ -20,6 +20,7 @@
 14. Reports don't allocate. A round's work grows only with what it lists, and other reports and closing take constant work.
 15. Every `:gather` deadline is a multiple of the timer's tick.
 16. A tick of 1 ns, which is the default, changes no answer.
+17. Idle workers never let a busy one spin for more than a tenth over the allowance, counted from each `:spin` to the next reported poll. README.md gives the polls, wake-ups and shares that this is for.
 
 ## Other rules
 - A mode doesn't depend on the tick. So it can read gathered while a coarse tick has most events woken at once.
@@ -35,6 +36,11 @@
 - A worker spins for five typical gaps, or for one wake-up's cost if that's longer.
 - Every `:spin` whose next poll finds something has paid, so one burst can pay several spins. With three events 100 ns apart every 15 us, and wake-ups of 5 us, waking and spinning each take 4% of the time if a poll takes 100 ns, and over 9% if it takes 50 ns or less.
 - Bursts of two events aren't gathered steadily. Half of their gaps are long, so the typical gap is the pause just as each burst begins, and the batch is sized for that. With pairs every 11 to 49 us, waking takes 10% to 19% of the time.
+- A worker asks for time at an empty poll that's outside its latest grant, if its spin isn't over. It's refused in exactly these cases:
+  - The period's allowance is used up.
+  - The poll is timed in a period before the latest one that anyone asked in, or at the clock's last reading.
+  - Its own share is used up, and it can borrow nothing, or too little. Too little is less than each of: half its typical wake-up cost, rounded down; the rest of its spin; and what's left of the period, the clock and the allowance.
+- A worker can borrow what's left of the allowance, less the time that's held. That's the others' unused shares plus its own lead over the average worker that has asked in this period, in proportion to how much of the period remains.
 - A spin that's cut short by the clock's last reading counts as refused, so it neither pays nor fails.
 - A refusal doesn't lapse with its period. The first event after a refused worker falls asleep is gathered, within its limit, even an hour later.
 - An event's wait ends when its worker is running, so a wake-up is scheduled early enough for the slowest of the last 15 to finish within the delay limit. A cost that's reported while a batch is being gathered only counts from the next batch. Time in the queue of a worker that's awake isn't counted.

@@ -57,6 +57,13 @@ Two things can cost a worker its spinning:
 
 A report does a constant amount of work. We measured 7 to 25 ns with a thousand sources, and 25 to 260 ns with a million, where it's slowest if they're visited in a scattered order.
 
+## How long workers spin
+A grant's last poll ends after its deadline, so workers spin for a little longer than they're granted. To keep that small, a worker that has used its own share is refused if the time that's held for others would cut its grant to less than half its typical wake-up cost. It sleeps, and borrows again once more has been released.
+
+Count spinning from each `:spin` to that worker's next reported poll. With wake-ups of 5 us and polls of up to 100 ns, workers that obey every answer spin for at most a tenth over the allowance in any period, however many are idle. A busy worker still gets most of what the idle ones leave, unless the period is so short that it sleeps through much of one while a batch is gathered.
+
+**Shares or periods that are only a few polls long can overrun.** The period should be at least 30 polls long, which is 3 us here, and the allowance should have that much for each worker that spins. With 10 polls for each, we measured up to 19% over, and with 3 polls, 65%. Polls that are slower, compared with a wake-up, overrun by more too.
+
 ## Timers that tick
 If your timers can only fire at multiples of some length, as on a wheel, give that length as `timer_tick`. It has the same range as the period, from 1 ns to 2^55 ns, and is 1 ns by default. It applies to all the Governor's workers, shared or not.
 
@@ -168,6 +175,7 @@ In [core/window.stet](core/window.stet) and [pollwake.stet](pollwake.stet):
 ## What's only tested or checked
 - Turning arrivals and polls into gaps is tested by examples, against a plain version, and on evenly spaced events that are reported in groups or out of order.
 - The choice of mode, spin, batch and hold, within the limits above, is tested by examples and on simulated traffic. So are the effort that's saved on short bursts, and how evenly busy sources split spare time. Each workload runs with every arrival reported, and again with none reported while the worker polls.
+- The time that workers [really spin](#how-long-workers-spin) is tested on simulated workloads that are drawn at random. Only the time that's granted is proved. When a loan is too short is tested by examples.
 - A shared worker's exact answers and its members' gaps are tested against a plain version, on random reports. One with a single member is compared in the same way with a source that has its own worker. The effort that it saves is only simulated.
 - Which tick a deadline falls on is only proved for the first event after a polling worker's lull. Otherwise it's tested by examples and against the plain version, and an event loop is simulated on a timer wheel. That a tick of 1 ns changes no answer is tested in the same ways.
 - That closed members' memory is reused is tested, and the work that calls take is only measured.

@@ -233,11 +233,22 @@ fn Governor.spin_after_event(edit self, id: SourceId, now: Instant) -> Int {
 }
 
 test "a busy source is refused the time that's held for one that starts late" {
-  var governor = Governor.new(spin_allowance: 8000, period: millisecond)
+  var governor = Governor.new(spin_allowance: 20_000, period: millisecond)
   (busy, late) = (governor.add_trained(2000), governor.add_trained(2000))
-  expect governor.spin_after_event(busy, start) == 4000
-  expect governor.spin_after_event(busy, start + 250_000) == 1000
-  expect governor.spin_after_event(late, start + 300_000) == 3000
+  expect governor.spin_after_event(busy, start) == 10_000
+  expect governor.spin_after_event(busy, start + 250_000) == 2500
+  expect governor.spin_after_event(late, start + 300_000) == 7500
+}
+
+test "a source that could only borrow less than half a wake-up is refused, and isn't charged" {
+  var governor = Governor.new(spin_allowance: 20_000, period: millisecond)
+  (busy, _) = (governor.add_trained(2000), governor.add_trained(2000))
+  expect governor.spin_after_event(busy, start) == 10_000
+  now = start + 249_999
+  expect governor.spin_after_event(busy, now) == 0
+  expect governor.allowance_left(now) == 10_000
+  expect governor.polled(busy, now, found: 0) == :sleep
+  expect governor.arrived(busy, now) is :gather(_)
 }
 
 test "the time that's held for several sources goes to the first that asks within its share" {

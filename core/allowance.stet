@@ -41,8 +41,15 @@ pub fn Allowance.add_worker(edit self) {
   @accounts.push(Account { period_end: @period_end, unused_share: 0 })
 }
 
-// Returns how long a worker may spin for, starting at `now`.
-pub fn Allowance.grant(edit self, worker: Size, now: Instant, wanted: Int) -> Span {
+// Returns how long a worker may spin for, starting at `now`. If it has no share left, and the time
+// that's held for others would cut its grant to less than `shortest_loan`, it gets nothing.
+pub fn Allowance.grant(
+  edit self,
+  worker: Size,
+  now: Instant,
+  wanted: Int,
+  shortest_loan: Span = 0,
+) -> Span {
   require worker < @accounts.size, wanted >= 0
 
   // All that's granted is charged to the period that it lies in.
@@ -93,8 +100,13 @@ pub fn Allowance.grant(edit self, worker: Size, now: Instant, wanted: Int) -> Sp
   lead = max(account.granted - (@per_period - @left) / @askers, 0)
   own = account.unused_share
   held_for_others = (@unused_shares - own + lead).mul_div(time_left, @period, :ceiling) else never
-  available = max(min(own, @left), @left - held_for_others)
-  granted = min(min(wanted, time_left), available)
+  available = max(own, @left - held_for_others)
+  most = min(min(wanted, time_left), @left)
+
+  // A grant's last poll runs past its end, and more time is released meanwhile. If each such scrap
+  // were lent, it would pay for another whole poll, and the worker would never stop.
+  if own == 0 and available < min(most, shortest_loan) { return 0 }
+  granted = min(most, available)
 
   from_own = min(granted, own)
   account.unused_share -= from_own

@@ -57,6 +57,24 @@ test "a source that starts late finds time held for it" {
   expect allowance.grant(1, 300, 1000) == 150
 }
 
+test "a loan isn't cut to less than the shortest, but a source's own share may be shorter" {
+  var allowance = shared_among(2)
+  expect allowance.grant(0, 0, 199, shortest_loan: 50) == 199
+  expect allowance.grant(0, 5, 1000, shortest_loan: 50) == 2
+  expect allowance.grant(0, 254, 1000, shortest_loan: 50) == 0
+  expect allowance.grant(0, 255, 1000, shortest_loan: 50) == 50
+}
+
+test "a short loan is made if that's all that's wanted, or is left of the period or the allowance" {
+  var allowance = shared_among(2)
+  expect allowance.grant(0, 0, 200, shortest_loan: 500) == 200
+  expect allowance.grant(0, 200, 10, shortest_loan: 500) == 10
+  expect allowance.grant(0, 990, 1000, shortest_loan: 500) == 10
+
+  allowance = shared_among(401)  // Every share rounds down to nothing.
+  expect allowance.grant(0, 0, 1000, shortest_loan: 500) == 400
+}
+
 test "a source that's added during a period has a share from the next one" {
   var allowance = shared_among(1)
   expect allowance.grant(0, 0, 100) == 100

@@ -218,7 +218,7 @@ fn Worker.found_nothing(
   if not @granted_from <= now < @granted_until {
     wanted = idle_since + @tuning().spin - now
     asked = min(wanted, last_instant - now)
-    granted = if asked > 0 { allowance.grant(account, now, asked) } else { 0 }
+    granted = if asked > 0 { allowance.grant(account, now, asked, @shortest_loan()) } else { 0 }
     if granted == 0 {
       @was_refused = wanted > 0
       if @phase is :spinning(_) and not @was_refused { @spins.add(:failed) }
@@ -232,3 +232,7 @@ fn Worker.found_nothing(
   @phase = :spinning(idle_since)
   :spin(@granted_until)
 }
+
+// Polls are far quicker than wake-ups, so one more poll adds little to a loan of this length. With
+// a longer one, a busy worker would get less of a small allowance.
+fn Worker.shortest_loan(self) -> Span { @wake_costs.median() / 2 }
