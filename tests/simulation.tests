@@ -1,12 +1,13 @@
 // Simulates workers that obey every answer, and counts the time that they really spin: from each
 // `:spin` to that worker's next reported poll. Every arrival is reported, and handling is free.
 import pollwake {
-  Found, Governor, Limits, MemberId, MemberLimits, SourceId, WakerAction, WorkerAction, microsecond,
-  millisecond,
+  Found, Governor, Limits, MemberId, MemberLimits, Mode, SourceId, WakerAction, WorkerAction,
+  microsecond, millisecond,
 }
 import random { Rng }
 
-const wake_cost = 5 * microsecond
+const usual_wake_cost = 5 * microsecond
+const slow_wake_cost = millisecond
 
 // A source that has a worker to itself, or is the only member of a shared one.
 pub type Source = lone(SourceId) | member(MemberId)
@@ -55,6 +56,7 @@ pub data Load {
   poll_time: Int = 100,
   // If not, it only reports the last poll of each spin.
   reports_every_poll: Bool = true,
+  slow_wake_ups: Size = 0,  // How many of the first ones are slow.
 }
 
 pub type Worker {
@@ -63,7 +65,8 @@ pub type Worker {
   next_event: Int,
   next_poll: Int? = none,  // This is none while it's asleep.
   timer: Int? = none,
-  is_waking: Bool = false,
+  wake_ups: Size = 0,
+  wake_cost: Int? = none,  // This is none unless it's waking.
   queued: Size = 0,
   oldest_event: Int = 0,
   // How long it spun in each period.
@@ -116,6 +119,13 @@ pub fn Simulation.most_spun(self) -> Int {
   List.filled_by(@periods, period => @workers.sum(worker => worker.spun[period])).max() else 0
 }
 
+pub fn Simulation.mode(self, worker: Size) -> Mode {
+  match @workers[worker].source {
+    :lone(id) => @governor.tuning(id).mode()
+    :member(id) => @governor.worker_mode(id.worker)
+  }
+}
+
 pub fn Worker.mean_spun(self) -> Int { @spun.sum() / @spun.size }
 
 fn Worker.next_step(self) -> Int {
@@ -143,14 +153,18 @@ fn random_gap(edit rng: Rng, mean: Int) -> Int {
 
 fn Worker.obey(edit self, action: WakerAction, now: Int) {
   match action {
-    :wake => (@is_waking, @next_poll) = (true, now + wake_cost)
+    :wake => {
+      cost = if @wake_ups < @load.slow_wake_ups { slow_wake_cost } else { usual_wake_cost }
+      (@wake_cost, @next_poll) = (cost, now + cost)
+      @wake_ups += 1
+    }
     :gather(deadline) => @timer = min(@timer else deadline, deadline)
     :nothing => {}
   }
 }
 
 fn Worker.poll(edit self, edit governor: Governor, now: Int, period: Int) {
-  if replace(edit @is_waking, false) { @source.woke(edit governor, wake_cost) }
+  if @wake_cost.take() is some(cost) { @source.woke(edit governor, cost) }
   match @source.polled(edit governor, now, replace(edit @queued, 0)) {
     :poll_again | :last_check => @next_poll = now + @load.poll_time
     :sleep => @next_poll = none
