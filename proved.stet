@@ -256,3 +256,42 @@ pub fn an_idle_worker_stops_spinning(
 
   true
 }
+
+// However its events keep coming, a worker is never told to spin a second or more after its first
+// `:spin`, until it has been told to sleep. So it can't spin for good on an old wake-up cost.
+pub fn a_worker_sleeps_after_a_second_of_spinning(
+  edit governor: Governor,
+  kind: NewWorker,
+  calls: [Call],
+) -> Bool {
+  claim result
+
+  watched = add_worker(edit governor, kind)
+  var stint = Stint {}
+  for call in calls {
+    invariant has(governor, watched)
+
+    match call {
+      :polled(poll, now) if poll.worker() == watched => {
+        action = polled(edit governor, poll, now)
+        if action is :spin(_) and stint.is_over(now) { return false }
+        stint.note(action, now)
+      }
+      else => make_call(edit governor, call)
+    }
+  }
+
+  true
+}
+
+// A worker's spinning since it last slept or was added, as its answers show it.
+type Stint { first_spin: Instant? = none }
+
+fn Stint.note(edit self, action: WorkerAction, now: Instant) {
+  if action is :spin(_) and @first_spin is none { @first_spin = now }
+  if action is :sleep { @first_spin = none }
+}
+
+fn Stint.is_over(self, now: Instant) -> Bool {
+  @first_spin is some(first) and now - first >= 1_000_000_000
+}
