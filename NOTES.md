@@ -2,6 +2,7 @@
 
 ## Open questions
 - **What if rounding up to the timer's tick would take an event past its delay limit?** The ticket rounds every `:gather` deadline up, but rule 1 outranks it. So on just those inputs we give the tick before, and wake the worker at once if that isn't after the event's time. With a tick of 50 us, wake-ups of 5 us and a hold of 80 us, an event at 1,000 is gathered until 1,100 if its limit is 105 us, and until 1,050 if it's 104. The price is more wake-ups for a source whose limit is tight. Always rounding up would save those, but overrun the limit by up to a tick.
+- **Is a worker refused if its second of spinning ends just when the allowance has nothing for it?** The ticket says that a `:last_check` in place of a `:spin` isn't a refusal, but this poll wouldn't have got a `:spin`. We don't ask the allowance once the second is up, so it's never a refusal, and the next event wakes the worker at once. Counting it as one would gather that event, and save at most one wake-up a second.
 
 ## Rules that must always hold
 1. No event is scheduled to wait past its own source's delay limit, whatever the timer's tick is, and whatever other sources arrive, join or close.
@@ -9,7 +10,7 @@
 3. An event that arrives on an open source for a sleeping worker either wakes it, or has a deadline that will.
 4. The spinning time granted in a period, to all workers together, never exceeds the allowance.
 5. A busy worker can't take the spinning time that's being held for the others.
-6. A worker that asks within its share is granted that time, as far as the period and the allowance go. It has one share, however many sources it has.
+6. A worker that asks within its share is granted that time, as far as the period and the allowance go, unless rule 18 has it sleep first. It has one share, however many sources it has.
 7. A wake-up has been ordered once a source's `max_batch` events are reported for its sleeping worker, whatever other sources arrive, join or close.
 8. A worker whose traffic has stopped is told to make its last check, and then to sleep.
 9. Rules 2 and 3 hold even if threads obey their answers out of order, provided that no timer is canceled or postponed.
@@ -21,6 +22,7 @@
 15. Every `:gather` deadline is a multiple of the timer's tick.
 16. A tick of 1 ns, which is the default, changes no answer.
 17. Idle workers never let a busy one spin for more than a tenth over the allowance, counted from each `:spin` to the next reported poll. README.md gives the polls, wake-ups and shares that this is for.
+18. After a second of spinning, a worker sleeps before it spins again.
 
 ## Other rules
 - A mode doesn't depend on the tick. So it can read gathered while a coarse tick has most events woken at once.
@@ -36,7 +38,7 @@
 - A worker spins for five typical gaps, or for one wake-up's cost if that's longer.
 - Every `:spin` whose next poll finds something has paid, so one burst can pay several spins. With three events 100 ns apart every 15 us, and wake-ups of 5 us, waking and spinning each take 4% of the time if a poll takes 100 ns, and over 9% if it takes 50 ns or less.
 - Bursts of two events aren't gathered steadily. Half of their gaps are long, so the typical gap is the pause just as each burst begins, and the batch is sized for that. With pairs every 11 to 49 us, waking takes 10% to 19% of the time.
-- A worker asks for time at an empty poll that's outside its latest grant, if its spin isn't over. It's refused in exactly these cases:
+- A worker asks for time at an empty poll that's outside its latest grant, if its spin isn't over and rule 18 doesn't have it sleep. It's refused in exactly these cases:
   - The period's allowance is used up.
   - The poll is timed in a period before the latest one that anyone asked in, or at the clock's last reading.
   - Its own share is used up, and it can borrow nothing, or too little. Too little is less than each of: half its typical wake-up cost, rounded down; the rest of its spin; and what's left of the period, the clock and the allowance.

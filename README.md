@@ -64,6 +64,11 @@ Count spinning from each `:spin` to that worker's next reported poll. With wake-
 
 **Shares or periods that are only a few polls long can overrun.** The period should be at least 30 polls long, which is 3 us here, and the allowance should have that much for each worker that spins. With 10 polls for each, we measured up to 19% over, and with 3 polls, 65%. Polls that are slower, compared with a wake-up, overrun by more too.
 
+**After a second of spinning, a worker sleeps before it spins again,** since only a wake-up can show that waking has become cheap. The second counts from the poll that got its first `:spin` since it last slept, or was added. An empty poll that's timed a second or more after that is answered `:last_check` in place of any `:spin`, even within the worker's share, until it's told to sleep.
+- That isn't a refusal by the allowance, so the next event wakes the worker as it would after any lull. A spin that ends this way has [failed](#when-spins-fail).
+- It costs a busy worker one sleep and wake-up each second, and the events that come meanwhile wait for that wake-up. If its last checks keep finding events, it goes on making them, without spinning, until one is empty.
+- The typical wake-up cost is the median of the last 15. So a quiet source that's only spinning because its wake-ups were slow stops after 8 cheap ones, which takes about 8 seconds if nothing else sends it to sleep.
+
 ## Timers that tick
 If your timers can only fire at multiples of some length, as on a wheel, give that length as `timer_tick`. It has the same range as the period, from 1 ns to 2^55 ns, and is 1 ns by default. It applies to all the Governor's workers, shared or not.
 
@@ -155,6 +160,7 @@ In [proved.stet](proved.stet), [promises/members.stet](promises/members.stet) an
 - **A worker is woken at most once each time it sleeps,** and only after an arrival has been reported.
 - **A worker is told to sleep exactly when its last check is empty,** with no arrival reported on any of its open sources since it was told to make it. It's up to you that a round polls them all.
 - **A worker whose traffic has stopped is told to make its last check.** From its first empty poll, it's never told to spin for longer than five times the slowest wake-up that has ever been reported for it.
+- **A worker is never told to spin a second or more after its first `:spin`,** until it has been told to sleep.
 - **After a lull, the first event wakes a worker at once if its mode is still polling.** That's its mode once the event is counted, so the lull itself can change it. There are two exceptions: the worker was refused spinning time just before it slept, or most of its recent [spins failed](#when-spins-fail) and the event comes too soon. Then the event is gathered for its hold, [rounded to a tick](#timers-that-tick), unless its report fills a batch or there's no time to hold it.
 - **A member is open until it's closed, and its id never stands for another source after that.**
 
@@ -164,7 +170,7 @@ In [promises/threads.stet](promises/threads.stet):
 In [promises/sharing.stet](promises/sharing.stet):
 - **The spinning time granted in a period never exceeds the allowance,** even if a clock runs backward. A `:spin` counts from its poll to its deadline, unless it only repeats the grant that its worker is still in. Periods start at multiples of their length on your clock, so a stretch of that length across two of them can hold up to twice the allowance.
 - **A worker that takes more than its equal share leaves time for the others:** the total of their unused shares, in proportion to how much of the period remains. That time is held for them together, so one of them may find that another has had it.
-- **A worker gets the spin that its traffic calls for, up to its equal share, while the period and the allowance last.** The others can use up the allowance first, so the same worker may get nothing in every period. A worker has one share however many sources it has, and if it's added after a period's first grant, it has none until the next period. A poll that's timed in an earlier period than the latest grant gets no new time.
+- **A worker gets the spin that its traffic calls for, up to its equal share, while the period and the allowance last.** The others can use up the allowance first, so the same worker may get nothing in every period. A worker has one share however many sources it has, and if it's added after a period's first grant, it has none until the next period. A poll that's timed in an earlier period than the latest grant gets no new time, and nor does a worker whose second of spinning is up.
 
 In [core/window.stet](core/window.stet) and [pollwake.stet](pollwake.stet):
 - The median and the longest of the last 15 measurements are worked out correctly. Until there are 15, the missing wake-ups count as free, and the missing gaps as 2^55 ns.
@@ -175,7 +181,7 @@ In [core/window.stet](core/window.stet) and [pollwake.stet](pollwake.stet):
 ## What's only tested or checked
 - Turning arrivals and polls into gaps is tested by examples, against a plain version, and on evenly spaced events that are reported in groups or out of order.
 - The choice of mode, spin, batch and hold, within the limits above, is tested by examples and on simulated traffic. So are the effort that's saved on short bursts, and how evenly busy sources split spare time. Each workload runs with every arrival reported, and again with none reported while the worker polls.
-- The time that workers [really spin](#how-long-workers-spin) is tested on simulated workloads that are drawn at random. Only the time that's granted is proved. When a loan is too short is tested by examples.
+- The time that workers [really spin](#how-long-workers-spin) is tested on simulated workloads that are drawn at random. Only the time that's granted is proved. When a loan is too short is tested by examples. Recovery from slow wake-ups is simulated.
 - A shared worker's exact answers and its members' gaps are tested against a plain version, on random reports. One with a single member is compared in the same way with a source that has its own worker. The effort that it saves is only simulated.
 - Which tick a deadline falls on is only proved for the first event after a polling worker's lull. Otherwise it's tested by examples and against the plain version, and an event loop is simulated on a timer wheel. That a tick of 1 ns changes no answer is tested in the same ways.
 - That closed members' memory is reused is tested, and the work that calls take is only measured.

@@ -270,6 +270,7 @@ pub fn a_worker_sleeps_after_a_second_of_spinning(
   var stint = Stint {}
   for call in calls {
     invariant has(governor, watched)
+    invariant stint.first_spin == governor.workers[watched.index()].first_spin
 
     match call {
       :polled(poll, now) if poll.worker() == watched => {

@@ -8,6 +8,9 @@ import ./tuning {
 import ./units { Count, Instant, Span, Tick, last_instant, longest_span }
 import ./window { Window }
 
+// A worker sleeps after spinning for this long, since only a wake-up can show that waking is cheap.
+const longest_stint = 1_000_000_000
+
 // What a worker does after it has reported a poll.
 pub type WorkerAction =
   // Handle the events that were found, and poll again.
@@ -58,6 +61,8 @@ pub type Worker {
   // The latest grant. It outlasts the events that are found, so one grant serves many.
   pub readonly granted_from: Instant = 0,
   pub readonly granted_until: Instant = 0,
+  // The time of the poll that got its first `:spin` since it last slept.
+  pub readonly first_spin: Instant? = none,
   // Whether the worker last stopped polling because the allowance had nothing for it.
   pub readonly was_refused: Bool = false,
   pub readonly spins: Spins = Spins.new(),
@@ -210,7 +215,12 @@ fn Worker.found_nothing(
     @traffic.note_drained()
     @phase = :asleep
     @sleeps += 1
+    @first_spin = none
     return :sleep
+  }
+
+  if @first_spin is some(first) and now - first >= longest_stint {
+    return @begin_last_check(is_refused: false)
   }
 
   // A clock that goes back starts a new spin, or the worker would spin all the way to the old one.
@@ -219,18 +229,20 @@ fn Worker.found_nothing(
     wanted = idle_since + @tuning().spin - now
     asked = min(wanted, last_instant - now)
     granted = if asked > 0 { allowance.grant(account, now, asked, @shortest_loan()) } else { 0 }
-    if granted == 0 {
-      @was_refused = wanted > 0
-      if @phase is :spinning(_) and not @was_refused { @spins.add(:failed) }
-      @phase = :checking
-      return :last_check
-    }
-
+    if granted == 0 { return @begin_last_check(is_refused: wanted > 0) }
     (@granted_from, @granted_until) = (now, now + granted)
   }
 
+  if @first_spin is none { @first_spin = now }
   @phase = :spinning(idle_since)
   :spin(@granted_until)
+}
+
+fn Worker.begin_last_check(edit self, is_refused: Bool) -> WorkerAction {
+  @was_refused = is_refused
+  if @phase is :spinning(_) and not is_refused { @spins.add(:failed) }
+  @phase = :checking
+  :last_check
 }
 
 // Polls are far quicker than wake-ups, so one more poll adds little to a loan of this length. With

@@ -110,7 +110,12 @@ spec fn is_unaffected_member(before: Governor, after: Governor, id: MemberId) ->
 spec fn stays_idle(before: Governor, after: Governor, worker: AnyWorker, call: Call) -> Bool {
   was = idle_phase(before, worker)
   has_arrival = call is :arrived(source, _, _) and source.is_served_by(after, worker)
-  idle_phase(after, worker) == if was is some(:checking) and has_arrival { none } else { was }
+  first_spin(after, worker) == first_spin(before, worker)
+    and idle_phase(after, worker) == if was is some(:checking) and has_arrival { none } else { was }
+}
+
+spec fn first_spin(governor: Governor, worker: AnyWorker) -> Instant? {
+  if has(governor, worker) { governor.workers[worker.index()].first_spin } else { none }
 }
 
 // The worker's phase, if it's spinning or making its last check.

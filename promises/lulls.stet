@@ -3,8 +3,8 @@ part of proved
 
 // The first event for a sleeping worker whose mode is polling wakes it at once, with two
 // exceptions: the worker was last told to stop before it had spun for as long as its traffic called
-// for, or 8 of its last 15 spins failed and the event comes too soon. Then the event is gathered,
-// if there's room.
+// for or for a second in all, or 8 of its last 15 spins failed and the event comes too soon. Then
+// the event is gathered, if there's room.
 pub fn polling_resumes_after_a_lull(
   edit governor: Governor,
   kind: NewWorker,
@@ -37,6 +37,7 @@ type History {
   worker: AnyWorker,
   waking_percent: Percent,
   spinning_since: Instant? = none,
+  stint: Stint = Stint {},
   spun_in_full: Bool = true,
   is_in_lull: Bool = true,
   recent_spins: List<Outcome> = List.filled(15, Outcome.paid),
@@ -50,13 +51,17 @@ fn History.polled(edit self, edit governor: Governor, poll: Poll, now: Instant) 
 
   since: Instant = min(@spinning_since else now, now)
   action = polled(edit governor, poll, now)
-  if action is :last_check { @spun_in_full = now - since >= spin_time(governor, @worker) }
+  if action is :last_check {
+    @spun_in_full = now - since >= spin_time(governor, @worker) or @stint.is_over(now)
+  }
+
   if @spinning_since is not none {
     if not poll.is_empty() { @recent_spins = @recent_spins[1..] + [:paid] }
     if action is :last_check and @spun_in_full { @recent_spins = @recent_spins[1..] + [:failed] }
   }
 
   @spinning_since = if action is :spin(_) { since } else { none }
+  @stint.note(action, now)
   @is_in_lull = action is :sleep
 }
 
@@ -153,6 +158,7 @@ spec fn History.agrees_with(self, governor: Governor) -> Bool {
     and (if worker.is_shared { worker.limits == loosest(@waking_percent) })
     and worker.spins.outcomes() == @recent_spins
     and worker.woken_at == @woken_at
+    and worker.first_spin == @stint.first_spin
     and worker.was_refused != @spun_in_full
     and @is_in_lull == (worker.phase is :asleep)
     and match worker.phase {

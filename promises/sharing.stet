@@ -171,7 +171,7 @@ pub fn borrowing_leaves_time_for_the_others(
 
 // A worker whose spin isn't over is granted the rest of it, as far as its equal share, the period
 // and what's left of the allowance go. That leaves out a poll that's timed before the latest
-// period.
+// period, or a second or more after the worker's first `:spin` since it slept.
 pub fn a_worker_gets_its_share(
   allowance: Span,
   period: Period,
@@ -184,8 +184,9 @@ pub fn a_worker_gets_its_share(
   claim result
 
   var governor = Governor.new(allowance, period, tick), ledger = Ledger { allowance, period }
-  var spinning_since: Instant? = none, is_checking = false
+  var spinning_since: Instant? = none, is_checking = false, stint = Stint {}
   for call in calls {
+    invariant stint.first_spin == first_spin(governor, watched)
     invariant match idle_phase(governor, watched) {
       some(:spinning(since)) => spinning_since == since and not is_checking
       some(:checking) => spinning_since is none and is_checking
@@ -214,7 +215,9 @@ pub fn a_worker_gets_its_share(
     owed_until = min(since + spin_time(governor, id), now + ledger.owed_at(id, now))
     action = ledger.poll(edit governor, poll, now)
     spins_until = if action is :spin(until) { until } else { now }
-    if is_asking and spins_until < min(owed_until, last_instant) { return false }
+    is_owed = is_asking and not stint.is_over(now)
+    if is_owed and spins_until < min(owed_until, last_instant) { return false }
+    stint.note(action, now)
     spinning_since = if action is :spin(_) { since } else { none }
     is_checking = action is :last_check
   }

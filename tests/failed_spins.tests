@@ -126,6 +126,19 @@ test "a spin has failed even if the last check then finds an event" {
   expect governor.arrived(id, 260_000) == :gather(358_000)
 }
 
+test "a spin has failed if it's ended after a second of spinning, which isn't a refusal" {
+  var (governor, id) = after_bursts(6)
+  governor.pay_spins(id, 220_000, 1)
+  later = 220_000 + 1000 * millisecond
+  expect governor.polled(id, later - 1, found: 0) == :spin(later + 4999)
+  expect governor.polled(id, later, found: 0) == :last_check
+  expect governor.polled(id, later, found: 0) == :sleep
+
+  // One more failure makes eight.
+  governor.send_bursts(id, later + 20_000, 1)
+  expect governor.arrived(id, later + 40_000) == :gather(later + 138_000)
+}
+
 test "a spin that's answered with another isn't counted" {
   var (governor, id) = after_bursts(6)
   for now in 220_000..220_020 { expect governor.polled(id, now, found: 0) == :spin(225_000) }

@@ -67,3 +67,12 @@ test "the second ends a grant that's under way, and an arrival doesn't start it 
   expect spinner.source.arrived(edit spinner.governor, now) == :nothing
   expect spinner.poll(now) == :last_check
 }
+
+test "a busy worker loses only one wake-up's time in each second" {
+  var simulation = Simulation.new(allowance: period, periods: 250)
+  simulation.add(Load { gap: 4 * us, is_shared: each(false, true), reports_every_poll: false })
+  simulation.run()
+
+  // It takes eight wake-ups to learn that spinning pays, and then one after each second.
+  expect simulation.workers[0].wake_ups == 8 + 2
+}

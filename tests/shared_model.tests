@@ -6,6 +6,7 @@ import pollwake {
 import random { Rng }
 
 const reports = 2000
+const second = 1_000_000_000
 
 // Makes up reports. Its pace changes now and then, so that a run goes through all the modes.
 type Caller { rng: Rng, now: Int = 0, longest_gap: Int = 1000, empty_polls_due: Int = 0 }
@@ -16,6 +17,7 @@ fn Caller.pick(edit self, choices: [Int]) -> Int { choices[@rng.below(choices.si
 
 fn Caller.next(edit self) -> Report {
   if @rng.below(150) == 0 { @longest_gap = @pick([1, 500, 3000, 10_000, 50_000]) }
+  if @rng.below(100) == 0 { @now += second }  // A worker that was spinning now has to sleep.
 
   // Empty polls come in runs, or the worker would seldom get to sleep.
   if @empty_polls_due > 0 {
@@ -119,6 +121,7 @@ type PlainWorker {
   batch: List<PlainEvent> = [],
   batch_estimates: Estimates,
   spinning_since: Int? = none,
+  first_spin: Int? = none,
   was_refused: Bool = false,
   spin_failures: List<Bool> = [],
   woken_at: Int? = none,
@@ -203,13 +206,19 @@ fn PlainWorker.polled(edit self, now: Int, round: [Int]) -> WorkerAction {
   }
 
   since = min(@spinning_since else now, now)
-  if action is :last_check { @was_refused = now - since < @governor.tuning(@total).spin }
+  must_sleep = @first_spin is some(first) and now >= first + second
+  if action is :last_check {
+    @was_refused = not must_sleep and now - since < @governor.tuning(@total).spin
+  }
+
   if @spinning_since is not none {
     if action is :poll_again { @spin_failures.push(false) }
     if action is :last_check and not @was_refused { @spin_failures.push(true) }
   }
 
   @spinning_since = if action is :spin(_) { since } else { none }
+  if action is :spin(_) { @first_spin = @first_spin else now }
+  if action is :sleep { @first_spin = none }
   @is_asleep = action is :sleep
   @batch.clear()
   action

@@ -65,7 +65,7 @@ pub type Worker {
   next_event: Int,
   next_poll: Int? = none,  // This is none while it's asleep.
   timer: Int? = none,
-  wake_ups: Size = 0,
+  pub readonly wake_ups: Size = 0,
   wake_cost: Int? = none,  // This is none unless it's waking.
   queued: Size = 0,
   oldest_event: Int = 0,
