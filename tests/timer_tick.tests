@@ -128,6 +128,34 @@ test "an event that's reported late keeps its limit, though its hold ends in the
   expect lone.arrive(999) == until(1050)
 }
 
+test "a late event wakes the worker if an earlier arrival shows that its deadline has passed" {
+  var lone = trained(limit: 110 * us)
+  (first, answer) = each((1060, WakerAction.wake), (1050, WakerAction.wake), (1049, until(1050)))
+  expect lone.arrive(first) == until(1150)
+  expect lone.arrive(960) == answer
+}
+
+test "a late event wakes the worker if any timer or arrival in its batch shows that" {
+  var lone = trained(limit: 110 * us)
+  expect lone.arrive(1010) == until(1100)
+  for time in [1060, 1020] {
+    answer = if each(false, true) { lone.timer(time) } else { lone.arrive(time) }
+    expect answer == until(1100)
+  }
+
+  expect lone.arrive(960) == :wake
+}
+
+test "polls, and reports from before a batch began, don't show that its deadline has passed" {
+  var lone = trained(limit: 110 * us)
+  expect lone.arrive(1060) == until(1150)
+  expect lone.poll(1070, found: 1) == :poll_again
+  expect lone.poll(1070) == :last_check
+  expect lone.poll(1070) == :sleep
+  expect lone.timer(1150) == :nothing
+  expect lone.arrive(960) == until(1050)
+}
+
 test "a batch rounds within the slack that it began with" {
   var lone = trained(limit: 105 * us)
   expect lone.arrive(1000) == until(1100)
@@ -172,10 +200,10 @@ test "a tick that's out of range panics" {
 // A shared worker that's asleep, after rounds that found an event from A and B in turn.
 type Shared { governor: Governor, worker: WorkerId, a: MemberId, b: MemberId }
 
-fn Shared.new(b_limits: MemberLimits) -> Shared {
+fn Shared.new(b_limits: MemberLimits, a_limits: MemberLimits = usual) -> Shared {
   var governor = Governor.new(spin_allowance: period, period: period, timer_tick: usual_tick)
   worker = governor.add_worker()
-  (a, b) = (governor.add_member(worker, usual), governor.add_member(worker, b_limits))
+  (a, b) = (governor.add_member(worker, a_limits), governor.add_member(worker, b_limits))
   for _ in 0..15 { governor.worker_woke(worker, 5 * us) }
   for n in 0..32 {
     found = Found { member: if n % 2 == 0 { a } else { b }, count: 1 }
@@ -217,4 +245,20 @@ test "rounding keeps a member's own limit, in a batch that another began" {
   var server = Shared.new(MemberLimits { delay_limit: limit * us })
   expect server.arrive(server.a, 1001) == until(1100)
   expect server.arrive(server.b, 1005) == answer
+}
+
+test "one member's arrival shows that another's deadline has passed, unless it was closed first" {
+  limits = MemberLimits { delay_limit: 110 * us }
+  var server = Shared.new(limits, limits)
+  is_closed = each(false, true)
+  if is_closed { server.governor.close(server.a) }
+  expect server.arrive(server.a, 1060) == if is_closed { :nothing } else { until(1150) }
+  if each(false, true) { server.governor.close(server.a) }
+  expect server.arrive(server.b, 960) == if is_closed { until(1050) } else { :wake }
+}
+
+test "a member's own limit doesn't give a deadline that has passed" {
+  var server = Shared.new(MemberLimits { delay_limit: 60 * us })
+  expect server.arrive(server.a, 1060) == until(1150)
+  expect server.arrive(server.b, 1010) == :wake
 }
