@@ -94,6 +94,43 @@ pub fn deadlines_fall_on_ticks(allowance: Span, period: Period, tick: Tick, call
   true
 }
 
+// A `:gather` deadline is later than every arrival and timer that has been reported for its batch.
+// A batch lasts until its worker is woken or polls.
+pub fn no_deadline_is_known_to_be_past(
+  edit governor: Governor,
+  kind: NewWorker,
+  calls: [Call],
+) -> Bool {
+  claim result
+
+  watched = add_worker(edit governor, kind)
+  var latest_report: Instant = 0
+  for call in calls {
+    invariant has(governor, watched)
+
+    var answer = WakerAction.nothing, time: Instant = 0
+    match call {
+      :arrived(source, at, count) if source.is_served_by(governor, watched) =>
+        (answer, time) = (arrived(edit governor, source, at, count), at)
+      :timer_fired(id, now) if id == watched =>
+        (answer, time) = (timer_fired(edit governor, id, now), now)
+      :polled(poll, now) if poll.worker() == watched => {
+        _ = polled(edit governor, poll, now)
+        latest_report = 0
+      }
+      else => make_call(edit governor, call)
+    }
+
+    if answer is :wake { latest_report = 0 }
+    if answer is :gather(deadline) {
+      latest_report = max(latest_report, time)
+      if deadline <= latest_report { return false }
+    }
+  }
+
+  true
+}
+
 // Once `max_batch` events have been reported for a sleeping worker, a wake-up has been ordered.
 pub fn a_full_batch_wakes_the_worker(
   edit governor: Governor,

@@ -120,6 +120,7 @@ type PlainWorker {
   is_asleep: Bool = true,
   batch: List<PlainEvent> = [],
   batch_estimates: Estimates,
+  timers: List<Int> = [],  // Those that were reported for the batch.
   spinning_since: Int? = none,
   first_spin: Int? = none,
   was_refused: Bool = false,
@@ -163,6 +164,7 @@ fn PlainWorker.arrived(edit self, source: Size, at: Int, count: Int) -> WakerAct
   if not @is_asleep { return :nothing }
   if @batch.is_empty() {
     @batch_estimates = @governor.estimates(@total)
+    @timers.clear()
     is_too_soon = @woken_at is some(last) and at < last + @spacing()
     is_in_vain = is_too_soon and @spin_failures.last_items(15).count(failed => failed) >= 8
     is_polling = @governor.tuning(@total).mode() is :polling
@@ -176,11 +178,17 @@ fn PlainWorker.arrived(edit self, source: Size, at: Int, count: Int) -> WakerAct
   if event.hold == 0 { @wake(at) } else { @answer_at(at) }
 }
 
+fn PlainWorker.timer_fired(edit self, now: Int) -> WakerAction {
+  @timers.push(now)
+  @answer_at(now)
+}
+
 fn PlainWorker.answer_at(edit self, now: Int) -> WakerAction {
   earliest = @batch.map(event => event.at + event.hold).min() else return :nothing
   var deadline = earliest.round_up(@tick)
   while @batch.any(event => @is_overrun(event, deadline)) { deadline -= @tick }
-  if now >= deadline { @wake(now) } else { :gather(deadline) }
+  reported = @batch.map(event => event.at) + @timers
+  if reported.any(time => time >= deadline) { @wake(now) } else { :gather(deadline) }
 }
 
 fn PlainWorker.is_overrun(self, event: PlainEvent, deadline: Int) -> Bool {
@@ -253,7 +261,7 @@ test "a worker agrees with the plain version, as sources arrive, join and close"
     match report {
       :arrival => expect governor.member_arrived(members[source], time, count)
         == plain.arrived(source, time, count)
-      :timer => expect governor.worker_timer_fired(worker, time) == plain.answer_at(time)
+      :timer => expect governor.worker_timer_fired(worker, time) == plain.timer_fired(time)
       :cost => {
         cost = caller.cost()
         governor.worker_woke(worker, cost)
