@@ -23,6 +23,7 @@
 16. A tick of 1 ns, which is the default, changes no answer.
 17. Idle workers never let a busy one spin for more than a tenth over the allowance, counted from each `:spin` to the next reported poll. README.md gives the polls, wake-ups and shares that this is for.
 18. After a second of spinning, a worker sleeps before it spins again.
+19. A `:gather` deadline is later than its batch's reported arrivals and timers.
 
 ## Other rules
 - A mode doesn't depend on the tick. So it can read gathered while a coarse tick has most events woken at once.

@@ -48,6 +48,7 @@ fn main() {
 - Wake with something that's remembered, such as a semaphore or an eventfd, since `:wake` can come just before the worker begins to sleep.
 - You may stop reporting arrivals, as by masking an interrupt, from a `:poll_again` or a `:spin` until the next `:last_check`.
 - Threads share a Governor through a lock, as the demo does. Their reports may come out of order, and they may obey the answers later, outside the lock. So never cancel or postpone a timer: another thread may have set it for a newer answer than yours.
+- A late report can bring a batch's deadline forward. If one of the batch's arrivals or timers was timed at or after the new deadline, the answer is `:wake`. Polls don't count for this, and nor do arrivals for members that were already closed.
 - `Limits` also has `max_batch`, for a queue that can fill up, and `waking_percent`, which changes the tenth above.
 - `estimates(source)`, `tuning(source)` and `allowance_left(now)` show what's been learned and spent.
 
@@ -156,6 +157,7 @@ The rules in bold are proved of a Governor's answers, for any timer tick and eve
 In [proved.stet](proved.stet), [promises/members.stet](promises/members.stet) and [promises/lulls.stet](promises/lulls.stet):
 - **No event is scheduled to wait past its own source's delay limit.** An event that's reported on an open source for a sleeping worker either wakes it or gets a deadline, and a timer at that deadline wakes it, even if the source has closed by then. The deadline leaves time, within the limit, for the slowest of the last 15 wake-ups that were reported before its batch began. The [real wait](#whats-up-to-you) can be longer.
 - **Every `:gather` deadline is a multiple of the timer tick.**
+- **A `:gather` deadline is later than every arrival and timer that has been reported for its batch,** apart from arrivals for members that were already closed.
 - **A wake-up has been ordered once an open source's `max_batch` events are reported for its sleeping worker.** That doesn't limit the size of one report, or what arrives while the worker is waking or awake, so a queue needs room for those too.
 - **A worker is woken at most once each time it sleeps,** and only after an arrival has been reported.
 - **A worker is told to sleep exactly when its last check is empty,** with no arrival reported on any of its open sources since it was told to make it. It's up to you that a round polls them all.
@@ -193,5 +195,5 @@ Some things are checked at run time, and panic if they're wrong: that your numbe
 
 ## What's up to you
 - The proofs are about deadlines, and an event's real wait can still pass its limit. That happens if its report or your timer is late, if a wake-up is slower than the recent ones or than the limit, or if a worker that's awake is slow to poll.
-- A `:gather` deadline may already have passed when you get it, as after a late report. Fire the timer at once then, since waiting for a wheel's next tick can overrun the limit.
+- A `:gather` deadline may still have passed when you get it, if its batch's reports don't show that, as when they're all late. Fire the timer at once then, since waiting for a wheel's next tick can overrun the limit.
 - Use an id only with the Governor that gave it. Another one may take it for one of its own.

@@ -107,6 +107,10 @@ pub fn no_deadline_is_known_to_be_past(
   var latest_report: Instant = 0
   for call in calls {
     invariant has(governor, watched)
+    invariant match governor.workers[watched.index()].phase {
+      :gathering(batch) => latest_report == batch.latest_report
+      else => latest_report == 0
+    }
 
     var answer = WakerAction.nothing, time: Instant = 0
     match call {

@@ -45,7 +45,14 @@ pub type Phase =
   | gathering(Batch)
 
 // A batch keeps the estimates and the tuning that it began with.
-pub data Batch { estimates: Estimates, hold: Span, deadline: Instant, missing: Int where it >= 1 }
+pub data Batch {
+  estimates: Estimates,
+  hold: Span,
+  deadline: Instant,
+  missing: Int where it >= 1,
+  // The latest time of its arrivals and timers, which the caller's clock must have reached.
+  latest_report: Instant = 0,
+}
 
 pub type Worker {
   // Whether it serves members, and not one source that has it to itself.
@@ -71,7 +78,9 @@ pub type Worker {
   // How many times it has been told to sleep. Each sleep has at most one batch.
   pub readonly sleeps: Int = 0,
 }
-  claim if @phase is :gathering(batch) { is_on_tick(batch.deadline, @tick) }
+  claim if @phase is :gathering(batch) {
+    is_on_tick(batch.deadline, @tick) and batch.deadline > batch.latest_report
+  }
 
 pub fn Worker.new(limits: Limits, tick: Tick) -> Worker { Worker { limits, tick } }
 
@@ -141,8 +150,9 @@ fn Worker.add_to_batch(edit self, batch: Batch, at: Instant, count: Count) -> Wa
 
   // Reports can come out of order, so this event may be the oldest.
   deadline = @deadline_with(batch, at, batch.hold, @limits.delay_limit)
-  if count >= batch.missing or at >= deadline { return @wake(at) }
-  @phase = :gathering(Batch { ..batch, deadline, missing: batch.missing - count })
+  latest_report = max(batch.latest_report, at)
+  if count >= batch.missing or latest_report >= deadline { return @wake(at) }
+  @phase = :gathering(Batch { ..batch, deadline, missing: batch.missing - count, latest_report })
   :gather(deadline)
 }
 
@@ -152,7 +162,7 @@ pub fn Worker.limit_hold(edit self, at: Instant, hold: Span, delay_limit: Span) 
 
   :gathering(batch) = @phase else never
   deadline = @deadline_with(batch, at, hold, delay_limit)
-  if at >= deadline { return @wake(at) }
+  if max(batch.latest_report, at) >= deadline { return @wake(at) }
   @phase = :gathering(Batch { ..batch, deadline })
   :gather(deadline)
 }
@@ -173,7 +183,9 @@ inline fn Worker.deadline_with(self, batch: Batch, at: Instant, hold: Span, limi
 
 pub fn Worker.timer_fired(edit self, now: Instant) -> WakerAction {
   :gathering(batch) = @phase else return :nothing
-  if now >= batch.deadline { @wake(now) } else { :gather(batch.deadline) }
+  if now >= batch.deadline { return @wake(now) }
+  @phase = :gathering(Batch { ..batch, latest_report: max(batch.latest_report, now) })
+  :gather(batch.deadline)
 }
 
 fn Worker.wake(edit self, at: Instant) -> WakerAction {
