@@ -10,6 +10,8 @@ Waking a worker for every event is costly under heavy traffic, and constant poll
 ## Using it
 Add the package with `stet add PATH_TO_THIS_FOLDER local/pollwake`. All times are nanoseconds, on one monotonic clock.
 
+**The clock has to be fine.** Its steps should be at most half a wake-up's cost, and no longer than the usual gap between events, so 1 us suits wake-ups of 5 us. Coarser steps distort what's learned. Once they're over twice a wake-up's cost, most wake-ups measure as free, which turns gathering and spinning off, and nothing warns you. With random events 10 us apart on average and a limit of 10 ms, waking takes 7% of the time with steps of 1 us, and 32% with steps of 20 us.
+
 ```stet
 import local/pollwake { Governor, Limits, microsecond, millisecond }
 
