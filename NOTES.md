@@ -1,7 +1,6 @@
 # Notes
 
 ## Open questions
-- **What if rounding up to the timer's tick would take an event past its delay limit?** The ticket rounds every `:gather` deadline up, but rule 1 outranks it. So on just those inputs we give the tick before, and wake the worker at once if that isn't after the event's time. With a tick of 50 us, wake-ups of 5 us and a hold of 80 us, an event at 1,000 is gathered until 1,100 if its limit is 105 us, and until 1,050 if it's 104. The price is more wake-ups for a source whose limit is tight. Always rounding up would save those, but overrun the limit by up to a tick.
 - **Is a worker refused if its second of spinning ends just when the allowance has nothing for it?** The ticket says that a `:last_check` in place of a `:spin` isn't a refusal, but this poll wouldn't have got a `:spin`. We don't ask the allowance once the second is up, so it's never a refusal, and the next event wakes the worker at once. Counting it as one would gather that event, and save at most one wake-up a second.
 
 ## Rules that must always hold
@@ -19,7 +18,7 @@
 12. A worker with one source answers every report as it would if that source had been added with a worker to itself.
 13. A closed source's id never stands for another source, and an arrival for it changes nothing. Memory follows the most sources that were open at once, among all the workers.
 14. Reports don't allocate. A round's work grows only with what it lists, and other reports and closing take constant work.
-15. Every `:gather` deadline is a multiple of the timer's tick.
+15. Every `:gather` deadline is a multiple of the timer's tick. It's rounded up, unless that would break rule 1. Then it's the tick before, and the worker is woken at once if that isn't after the event's time.
 16. A tick of 1 ns, which is the default, changes no answer.
 17. Idle workers never let a busy one spin for more than a tenth over the allowance, counted from each `:spin` to the next reported poll. README.md gives the polls, wake-ups and shares that this is for.
 18. After a second of spinning, a worker sleeps before it spins again.
