@@ -3,10 +3,10 @@
 part promises/calls, promises/lulls, promises/members, promises/sharing, promises/threads
 
 import ./core/allowance { unused_shares_add_up }
-import ./core/worker { Phase, Worker }
+import ./core/worker { Phase, Worker, follows_arrival, follows_poll }
 import ./core/spins { Outcome }
 import ./core/member { Member }
-import ./core/tuning { member_hold, rounded, time_between_wake_ups, tune }
+import ./core/tuning { is_on_tick, member_hold, rounded, time_between_wake_ups, tune }
 import ./core/units { last_instant, longest_span }
 import ./pollwake {
   Count, Estimates, Found, Governor, Instant, Limits, MemberId, MemberLimits, Mode, Percent, Period,
@@ -107,10 +107,7 @@ pub fn no_deadline_is_known_to_be_past(
   var latest_report: Instant = 0
   for call in calls {
     invariant has(governor, watched)
-    invariant match governor.workers[watched.index()].phase {
-      :gathering(batch) => latest_report == batch.latest_report
-      else => latest_report == 0
-    }
+    invariant latest_report == governor.workers[watched.index()].phase.latest_report()
 
     var answer = WakerAction.nothing, time: Instant = 0
     match call {

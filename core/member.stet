@@ -26,7 +26,7 @@ pub type Member {
 pub fn Member.new(worker: Size, limits: MemberLimits) -> Member { Member { worker, limits } }
 
 pub fn Member.arrived(edit self, edit worker: Worker, at: Instant, count: Count) -> WakerAction {
-  claim follows_arrival(old worker.phase, worker.phase, result)
+  claim follows_arrival(old worker.phase, worker.phase, at, result)
 
   @catch_up(worker.sleeps)
   @traffic.note_arrived(at, count)

@@ -102,7 +102,7 @@ pub fn Worker.tuning(self) -> Tuning { tune(@estimates(), @limits) }
 pub fn Worker.woke(edit self, cost: Span) { @wake_costs.add(cost) }
 
 pub fn Worker.arrived(edit self, at: Instant, count: Count) -> WakerAction {
-  claim follows_arrival(old @phase, @phase, result)
+  claim follows_arrival(old @phase, @phase, at, result)
 
   @traffic.note_arrived(at, count)
   match @phase {
@@ -129,15 +129,21 @@ pub fn Worker.arrived(edit self, at: Instant, count: Count) -> WakerAction {
 
 // An arrival cancels a last check, and either wakes a sleeping worker or gives its batch's
 // deadline.
-pub spec fn follows_arrival(before: Phase, after: Phase, action: WakerAction) -> Bool {
+pub spec fn follows_arrival(before: Phase, after: Phase, at: Instant, action: WakerAction) -> Bool {
   match action {
     :wake => before is :asleep | :gathering(_) and after is :awake
     :gather(deadline) => before is :asleep | :gathering(_)
       and after is :gathering(batch)
       and batch.deadline == deadline
+      and deadline > batch.latest_report
+      and batch.latest_report == max(before.latest_report(), at)
     :nothing => before is not :asleep | :gathering(_)
       and after == if before is :checking { Phase.awake } else { before }
   }
+}
+
+pub spec fn Phase.latest_report(self) -> Instant {
+  if self is :gathering(batch) { batch.latest_report } else { 0 }
 }
 
 // Whether waking for an event `at` this time would take more than `waking_percent` of the time.
@@ -182,6 +188,8 @@ inline fn Worker.deadline_with(self, batch: Batch, at: Instant, hold: Span, limi
 }
 
 pub fn Worker.timer_fired(edit self, now: Instant) -> WakerAction {
+  claim if result is :gather(deadline) { deadline > max((old @phase).latest_report(), now) }
+
   :gathering(batch) = @phase else return :nothing
   if now >= batch.deadline { return @wake(now) }
   @phase = :gathering(Batch { ..batch, latest_report: max(batch.latest_report, now) })
@@ -204,9 +212,26 @@ pub fn Worker.polled(
 ) -> WorkerAction {
   require account < allowance.accounts.size
 
+  claim follows_poll(old @phase, @phase, found == 0, result)
+
   if found == 0 { return @found_nothing(now, edit allowance, account) }
   @found_events(now, found)
   :poll_again
+}
+
+// A poll ends any batch, and only an empty last check leads to sleep.
+pub spec fn follows_poll(
+  before: Phase,
+  after: Phase,
+  is_empty: Bool,
+  action: WorkerAction,
+) -> Bool {
+  match action {
+    :poll_again => not is_empty and after is :awake
+    :spin(_) => is_empty and before is not :checking and after is :spinning(_)
+    :last_check => is_empty and before is not :checking and after is :checking
+    :sleep => is_empty and before is :checking and after is :asleep
+  }
 }
 
 fn Worker.found_events(edit self, now: Instant, count: Count) {

@@ -148,6 +148,14 @@ fn has(governor: Governor, worker: AnyWorker) -> Bool {
 }
 
 fn arrived(edit governor: Governor, source: Source, at: Instant, count: Count) -> WakerAction {
+  spec index = source.worker().index()
+
+  claim if source.is_served_by(old governor, source.worker()) {
+    follows_arrival(old governor.workers[index].phase, governor.workers[index].phase, at, result)
+  }
+
+  claim if result is :gather(deadline) { is_on_tick(deadline, governor.timer_tick) }
+
   match source {
     :lone(id) => governor.arrived(id, at, count)
     :member(id) => governor.member_arrived(id, at, count)
@@ -162,6 +170,15 @@ fn timer_fired(edit governor: Governor, worker: AnyWorker, now: Instant) -> Wake
 }
 
 fn polled(edit governor: Governor, poll: Poll, now: Instant) -> WorkerAction {
+  spec index = poll.worker().index()
+
+  claim follows_poll(
+    old governor.workers[index].phase,
+    governor.workers[index].phase,
+    poll.is_empty(),
+    result,
+  )
+
   match poll {
     :single(id, found) => governor.polled(id, now, found)
     :round(id, round) => governor.worker_polled(id, now, round)
