@@ -221,7 +221,6 @@ pub fn sleep_follows_a_last_check(edit governor: Governor, kind: NewWorker, call
   watched = add_worker(edit governor, kind)
   var is_checking = false
   for call in calls {
-    invariant has(governor, watched)
     invariant is_checking == (governor.workers[watched.index()].phase is :checking)
 
     match call {

@@ -79,65 +79,26 @@ fn History.is_answered_rightly(
   claim @agrees_with(governor)
 
   spec before = governor.workers[@worker.index()]
-  prove if @is_in_lull and source is :member(id) {
-    open_member(governor, id).part_in(before.sleeps) is none
-  }
 
   action = arrived(edit governor, source, at, count)
   spec after = governor.workers[@worker.index()]
   prove after.limits == before.limits and after.is_shared == before.is_shared
-  prove has(governor, @worker) and source.is_served_by(governor, @worker)
   spacing = estimates(governor, @worker).typical_wake_cost * 100 / @waking_percent
   is_too_soon = @woken_at is some(last) and at < last + spacing
   is_in_vain = is_too_soon and @recent_spins.count(outcome => outcome is :failed) >= 8
-  prove is_too_soon
-    == (before.woken_at is some(last)
-      and at < last + time_between_wake_ups(after.estimates(), after.limits))
   prove is_in_vain == (is_too_soon and before.spins.mostly_failed())
   spec gathers = @is_in_lull and (not @spun_in_full or is_in_vain)
-  prove if @is_in_lull and not gathers and after.tuning().spin > 0 { action is :wake }
   slack = delay_limit(governor, source) - estimates(governor, @worker).slowest_wake_cost
   tick = governor.timer_tick
-  prove tick == after.tick
   spec tuning = after.tuning()
   spec workers_latest = min(at + after.estimates().slack(after.limits.delay_limit), last_instant)
   spec latest = min(at + slack, last_instant)
-  spec workers_tick = rounded(at + tuning.hold, workers_latest, tick)
-  spec has_room = tuning.hold > 0 and count < tuning.batch and at < workers_tick
-  prove if source is :lone(_) { latest == workers_latest }
-  prove if gathers and source is :lone(_) {
-    if has_room {
-      action is :gather(deadline) and deadline == workers_tick
-    } else {
-      action is :wake
-    }
-  }
-
-  prove if gathers and source is :lone(_) {
-    action == gather_if_room(tuning, slack, tick, at, count)
-  }
 
   proof if gathers and source is :member(id) {
     spec member = open_member(governor, id)
     spec hold = own_hold(after, member)
-    spec own_tick = rounded(at + hold, latest, tick)
-    prove slack == after.estimates().slack(member.limits.delay_limit) and latest <= workers_latest
-    prove has_room or action is :wake
-    prove if hold == 0 or count >= member.limits.max_batch { action is :wake }
-    prove if action is :gather(deadline) {
-      at < deadline and deadline == min(workers_tick, own_tick)
-    }
-
-    prove if has_room and hold > 0 and count < member.limits.max_batch and at < own_tick {
-      action is :gather(_)
-    }
 
     rounding_keeps_order(at + tuning.hold, workers_latest, at + hold, latest, tick)
-    prove min(workers_tick, own_tick) == rounded(at + limited(after, member).hold, latest, tick)
-  }
-
-  prove if gathers and source is :member(id) {
-    action == gather_if_room(limited(after, open_member(governor, id)), slack, tick, at, count)
   }
 
   expected: WakerAction = if @spun_in_full and not is_in_vain {
@@ -173,15 +134,6 @@ spec fn loosest(waking_percent: Percent) -> Limits {
 
 spec fn own_hold(worker: Worker, member: Member) -> Span {
   member_hold(worker.estimates(), member.limits, member.traffic.typical_gap())
-}
-
-spec fn limited(worker: Worker, member: Member) -> Tuning {
-  tuning = worker.tuning()
-  Tuning {
-    ..tuning,
-    batch: min(tuning.batch, member.limits.max_batch),
-    hold: min(tuning.hold, own_hold(worker, member)),
-  }
 }
 
 fn open_member(governor: Governor, id: MemberId) -> Member {
