@@ -164,7 +164,7 @@ In [proved.stet](proved.stet), [promises/members.stet](promises/members.stet) an
 - **A worker is woken at most once each time it sleeps,** and only after an arrival has been reported.
 - **A worker is told to sleep exactly when its last check is empty,** with no arrival reported on any of its open sources since it was told to make it. It's up to you that a round polls them all.
 - **A worker whose traffic has stopped is told to make its last check.** From its first empty poll, it's never told to spin for longer than five times the slowest wake-up that has ever been reported for it.
-- **A worker is never told to spin a second or more after its first `:spin`,** until it has been told to sleep.
+- **After a second of spinning, a worker sleeps before it spins again.** No poll that's timed a second or more after its first `:spin` since it last slept is answered `:spin`.
 - **After a lull, the first event wakes a worker at once if its mode is still polling.** That's its mode once the event is counted, so the lull itself can change it. There are two exceptions: the worker was refused spinning time just before it slept, or most of its recent [spins failed](#when-spins-fail) and the event comes too soon. Then the event is gathered for its hold, [rounded to a tick](#timers-that-tick), unless its report fills a batch or there's no time to hold it.
 - **A member is open until it's closed, and its id never stands for another source after that.**
 
@@ -185,7 +185,7 @@ In [core/window.stet](core/window.stet) and [pollwake.stet](pollwake.stet):
 ## What's only tested or checked
 - Turning arrivals and polls into gaps is tested by examples, against a plain version, and on evenly spaced events that are reported in groups or out of order.
 - The choice of mode, spin, batch and hold, within the limits above, is tested by examples and on simulated traffic. So are the effort that's saved on short bursts, and how evenly busy sources split spare time. Each workload runs with every arrival reported, and again with none reported while the worker polls.
-- The time that workers [really spin](#how-long-workers-spin) is tested on simulated workloads that are drawn at random. Only the time that's granted is proved. When a loan is too short is tested by examples. Recovery from slow wake-ups is simulated.
+- The time that workers [really spin](#how-long-workers-spin) is tested on simulated workloads that are drawn at random. Only the time that's granted is proved. The least that a worker can borrow is tested by examples, and recovery from slow wake-ups is simulated.
 - A shared worker's exact answers and its members' gaps are tested against a plain version, on random reports. One with a single member is compared in the same way with a source that has its own worker. The effort that it saves is only simulated.
 - Which tick a deadline falls on is only proved for the first event after a polling worker's lull. Otherwise it's tested by examples and against the plain version, and an event loop is simulated on a timer wheel. That a tick of 1 ns changes no answer is tested in the same ways.
 - That closed members' memory is reused is tested, and the work that calls take is only measured.

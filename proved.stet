@@ -6,7 +6,7 @@ import ./core/allowance { unused_shares_add_up }
 import ./core/worker { Phase, Worker, follows_arrival, follows_poll }
 import ./core/spins { Outcome }
 import ./core/member { Member }
-import ./core/tuning { is_on_tick, member_hold, rounded, time_between_wake_ups, tune }
+import ./core/tuning { is_on_tick, member_hold, rounded, tune }
 import ./core/units { last_instant, longest_span }
 import ./pollwake {
   Count, Estimates, Found, Governor, Instant, Limits, MemberId, MemberLimits, Mode, Percent, Period,
