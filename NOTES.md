@@ -1,8 +1,5 @@
 # Notes
 
-## Open questions
-- **Is a worker refused if its second of spinning ends just when the allowance has nothing for it?** The ticket says that a `:last_check` in place of a `:spin` isn't a refusal, but this poll wouldn't have got a `:spin`. We don't ask the allowance once the second is up, so it's never a refusal, and the next event wakes the worker at once. Counting it as one would gather that event, and save at most one wake-up a second.
-
 ## Rules that must always hold
 1. No event is scheduled to wait past its own source's delay limit, whatever the timer's tick is, and whatever other sources arrive, join or close.
 2. A worker is never sent to sleep without an empty last check of all its sources, and an arrival on any open one cancels that check. So an event that arrives during the switch is never stranded.
@@ -25,6 +22,7 @@
 19. A `:gather` deadline is later than its batch's reported arrivals and timers.
 
 ## Other rules
+- A worker whose second of spinning is up doesn't ask the allowance. So it isn't refused, even if the allowance has nothing left, and its next event wakes it as after any lull.
 - A mode doesn't depend on the tick. So it can read gathered while a coarse tick has most events woken at once.
 - Adding a source doesn't cancel a last check that's under way. Only an arrival does.
 - A shared worker's mode follows from its estimates and waking percent alone. So it reads gathered even if every source's limit is too tight to gather, where a source with a worker to itself reads immediate.
