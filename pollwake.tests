@@ -1,67 +1,52 @@
-const relaxed = Limits { delay_limit: millisecond }
-
-// Returns a governor with one source, of which it has learned nothing.
-fn new_source() -> (Governor, SourceId) {
-  var governor = Governor.new(spin_allowance: 25_000, period: millisecond)
-  id = governor.add_source(relaxed)
-  (governor, id)
-}
+// Checks sources that have workers to themselves.
+import ./tests/setup { add_trained, new_governor, usual }
 
 test "a sleeping worker is woken once, however many events follow" {
-  var (governor, id) = new_source()
+  var governor = new_governor()
+  id = governor.add_source(usual)
   expect governor.arrived(id, 0) == :wake
   expect governor.arrived(id, 0) == :nothing
 }
 
 test "a worker sleeps only after a last check" {
-  var (governor, id) = new_source()
+  var governor = new_governor()
+  id = governor.add_source(usual)
   expect governor.polled(id, 0, found: 0) == :last_check
   expect governor.polled(id, 0, found: 0) == :sleep
   expect governor.arrived(id, 0) == :wake
 }
 
 test "a last check that finds an event has to be made again" {
-  var (governor, id) = new_source()
+  var governor = new_governor()
+  id = governor.add_source(usual)
   expect governor.polled(id, 0, found: 0) == :last_check
   expect governor.polled(id, 0, found: 1) == :poll_again
   expect governor.polled(id, 0, found: 0) == :last_check
 }
 
 test "an event that arrives between the last check and its report keeps the worker up" {
-  var (governor, id) = new_source()
+  var governor = new_governor()
+  id = governor.add_source(usual)
   expect governor.polled(id, 0, found: 0) == :last_check
   expect governor.arrived(id, 0) == :nothing
   expect governor.polled(id, 0, found: 0) == :last_check
 }
 
 test "one source's last check doesn't count for another" {
-  var (governor, id) = new_source()
-  other = governor.add_source(relaxed)
+  var governor = new_governor()
+  id = governor.add_source(usual)
+  other = governor.add_source(usual)
   expect governor.polled(id, 0, found: 0) == :last_check
   expect governor.polled(other, 0, found: 0) == :last_check
 }
 
-// The time at which `add_trained` leaves a source.
+// A time that's well after any training, and at the start of a period.
 const start = 1000 * millisecond
 
-// Adds a source whose worker is asleep, after regular arrivals and wake-ups that each cost 5 us.
-fn Governor.add_trained(edit self, gap: Span, limits: Limits = relaxed) -> SourceId {
-  id = @add_source(limits)
-  for n in reverse 1..=16 { _ = @polled(id, start - n * gap, found: 1) }
-  while @polled(id, start - gap, found: 0) is not :sleep {}
-  for _ in 0..15 { @woke(id, 5000) }
-  id
-}
-
-fn trained_source(gap: Span, limits: Limits = relaxed) -> (Governor, SourceId) {
-  var governor = Governor.new(spin_allowance: 25_000, period: millisecond)
-  id = governor.add_trained(gap, limits)
-  (governor, id)
-}
-
 test "each source is tuned by its own traffic" {
-  var (governor, steady) = trained_source(20_000)
-  quiet = governor.add_trained(millisecond)
+  var governor = new_governor()
+  steady = add_trained(edit governor, gap: 20_000)
+  quiet = add_trained(edit governor, gap: millisecond)
   expect governor.estimates(steady)
     == Estimates { typical_gap: 20_000, typical_wake_cost: 5000, slowest_wake_cost: 5000 }
   expect governor.tuning(steady) == Tuning { spin: 0, batch: 3, hold: 80_000 }
@@ -71,8 +56,9 @@ test "each source is tuned by its own traffic" {
 }
 
 test "each source has its own batch and timer" {
-  var (governor, id) = trained_source(20_000)
-  other = governor.add_trained(20_000)
+  var governor = new_governor()
+  id = add_trained(edit governor, gap: 20_000)
+  other = add_trained(edit governor, gap: 20_000)
   expect governor.arrived(id, start) == :gather(start + 80_000)
   expect governor.arrived(other, start + 1000) == :gather(start + 81_000)
   expect governor.timer_fired(other, start + 80_000) == :gather(start + 81_000)
@@ -80,7 +66,8 @@ test "each source has its own batch and timer" {
 }
 
 test "a full batch wakes the worker before its deadline" {
-  var (governor, id) = trained_source(20_000)
+  var governor = new_governor()
+  id = add_trained(edit governor, gap: 20_000)
   expect governor.arrived(id, start) == :gather(start + 80_000)
   expect governor.arrived(id, start + 20_000) == :gather(start + 80_000)
   expect governor.arrived(id, start + 40_000) == :wake
@@ -88,12 +75,14 @@ test "a full batch wakes the worker before its deadline" {
 }
 
 test "one report can fill a batch" {
-  var (governor, id) = trained_source(20_000)
+  var governor = new_governor()
+  id = add_trained(edit governor, gap: 20_000)
   expect governor.arrived(id, start, count: each(3, 1 << 56)) == :wake
 }
 
 test "each event of a report counts toward max_batch" {
-  var (governor, id) = trained_source(5000, Limits { ..relaxed, max_batch: 6 })
+  var governor = new_governor()
+  id = add_trained(edit governor, gap: 5000, limits: Limits { ..usual, max_batch: 6 })
   (first, second) = each((1, 4), (4, 1), (2, 3))
   expect governor.arrived(id, start, count: first) == :gather(start + 50_000)
   expect governor.arrived(id, start, count: second) == :gather(start + 50_000)
@@ -101,32 +90,37 @@ test "each event of a report counts toward max_batch" {
 }
 
 test "a report that overfills a batch wakes the worker" {
-  var (governor, id) = trained_source(20_000)
+  var governor = new_governor()
+  id = add_trained(edit governor, gap: 20_000)
   expect governor.arrived(id, start) == :gather(start + 80_000)
   expect governor.arrived(id, start, count: each(3, 1 << 56)) == :wake
 }
 
 test "a batch that doesn't fill is handed over at its deadline, and no sooner" {
-  var (governor, id) = trained_source(20_000)
+  var governor = new_governor()
+  id = add_trained(edit governor, gap: 20_000)
   expect governor.arrived(id, start) == :gather(start + 80_000)
   expect governor.timer_fired(id, start + 79_999) == :gather(start + 80_000)
   expect governor.timer_fired(id, start + 80_000) == :wake
 }
 
 test "an arrival after the deadline doesn't wait for a late timer" {
-  var (governor, id) = trained_source(20_000)
+  var governor = new_governor()
+  id = add_trained(edit governor, gap: 20_000)
   _ = governor.arrived(id, start)
   expect governor.arrived(id, start + 80_000) == :wake
 }
 
 test "an older event that's reported late brings the deadline forward" {
-  var (governor, id) = trained_source(20_000, Limits { delay_limit: 50_000 })
+  var governor = new_governor()
+  id = add_trained(edit governor, gap: 20_000, limits: Limits { delay_limit: 50_000 })
   expect governor.arrived(id, start) == :gather(start + 45_000)
   expect governor.arrived(id, start - 10_000) == :gather(start + 35_000)
 }
 
 test "a deadline leaves time for the slowest of the last 15 wake-ups" {
-  var (governor, id) = trained_source(20_000, Limits { delay_limit: 50_000 })
+  var governor = new_governor()
+  id = add_trained(edit governor, gap: 20_000, limits: Limits { delay_limit: 50_000 })
   (faster_since, hold) = each((0, 26_000), (14, 26_000), (15, 45_000))
   governor.woke(id, 24_000)
   for _ in 0..faster_since { governor.woke(id, 5000) }
@@ -134,7 +128,8 @@ test "a deadline leaves time for the slowest of the last 15 wake-ups" {
 }
 
 test "a batch keeps its size and deadline if a slower wake-up is reported meanwhile" {
-  var (governor, id) = trained_source(20_000, Limits { delay_limit: 50_000 })
+  var governor = new_governor()
+  id = add_trained(edit governor, gap: 20_000, limits: Limits { delay_limit: 50_000 })
   expect governor.arrived(id, start) == :gather(start + 45_000)
   governor.woke(id, each(24_000, 60_000))
   expect governor.arrived(id, start + 1000) == :gather(start + 45_000)
@@ -142,7 +137,8 @@ test "a batch keeps its size and deadline if a slower wake-up is reported meanwh
 }
 
 test "a wake-up that's slower than the limit stops gathering until 15 more have been measured" {
-  var (governor, id) = trained_source(20_000)
+  var governor = new_governor()
+  id = add_trained(edit governor, gap: 20_000)
   governor.woke(id, 2 * millisecond)
   for _ in 0..15 {
     expect governor.tuning(id).mode() == :immediate
@@ -153,13 +149,15 @@ test "a wake-up that's slower than the limit stops gathering until 15 more have 
 }
 
 test "a cost that's reported after the worker is asleep again doesn't strand the next event" {
-  var (governor, id) = trained_source(millisecond)
+  var governor = new_governor()
+  id = add_trained(edit governor, gap: millisecond)
   governor.woke(id, 5000)
   expect governor.arrived(id, start) == :wake
 }
 
 test "a busy source spins, and makes a last check when nothing comes" {
-  var (governor, id) = trained_source(2000)
+  var governor = new_governor(allowance: 25_000, period: millisecond)
+  id = add_trained(edit governor, gap: 2000)
   expect governor.polled(id, start, found: 0) == :spin(start + 10_000)
   expect governor.polled(id, start + 9999, found: 0) == :spin(start + 10_000)
   expect governor.polled(id, start + 10_000, found: 0) == :last_check
@@ -168,7 +166,8 @@ test "a busy source spins, and makes a last check when nothing comes" {
 }
 
 test "one grant serves several events, and is extended while they keep coming" {
-  var (governor, id) = trained_source(2000)
+  var governor = new_governor(allowance: 25_000, period: millisecond)
+  id = add_trained(edit governor, gap: 2000)
   expect governor.polled(id, start, found: 0) == :spin(start + 10_000)
   expect governor.arrived(id, start + 2000) == :nothing
   expect governor.polled(id, start + 2000, found: 1) == :poll_again
@@ -178,8 +177,8 @@ test "one grant serves several events, and is extended while they keep coming" {
 }
 
 test "when the allowance runs out, a busy source makes a last check and then gathers" {
-  var governor = Governor.new(spin_allowance: 3000, period: millisecond)
-  id = governor.add_trained(2000)
+  var governor = new_governor(allowance: 3000, period: millisecond)
+  id = add_trained(edit governor, gap: 2000)
   expect governor.polled(id, start, found: 0) == :spin(start + 3000)
   expect governor.polled(id, start + 3000, found: 0) == :last_check
   expect governor.polled(id, start + 3000, found: 0) == :sleep
@@ -187,7 +186,8 @@ test "when the allowance runs out, a busy source makes a last check and then gat
 }
 
 test "a spin that crosses into the next period is charged to both" {
-  var (governor, id) = trained_source(2000)
+  var governor = new_governor(allowance: 25_000, period: millisecond)
+  id = add_trained(edit governor, gap: 2000)
   next = start + millisecond
   expect governor.polled(id, next - 4000, found: 0) == :spin(next)
   expect governor.allowance_left(start) == 21_000 and governor.allowance_left(next) == 25_000
@@ -196,8 +196,8 @@ test "a spin that crosses into the next period is charged to both" {
 }
 
 test "a spin ends on time, even if short periods keep renewing the allowance" {
-  var governor = Governor.new(spin_allowance: 1000, period: 1000)
-  id = governor.add_trained(2000)
+  var governor = new_governor(allowance: 1000, period: 1000)
+  id = add_trained(edit governor, gap: 2000)
   for now in start..start + 10_000 by 1000 {
     expect governor.polled(id, now, found: 0) == :spin(now + 1000)
   }
@@ -206,21 +206,24 @@ test "a spin ends on time, even if short periods keep renewing the allowance" {
 }
 
 test "a worker whose clock goes back to an earlier period stops spinning" {
-  var (governor, id) = trained_source(2000)
+  var governor = new_governor(allowance: 25_000, period: millisecond)
+  id = add_trained(edit governor, gap: 2000)
   expect governor.polled(id, start, found: 0) == :spin(start + 10_000)
   expect governor.polled(id, start - each(1, 500_000, start), found: 0) == :last_check
 }
 
 test "a worker whose clock goes back within a period starts a new spin, and is charged for it" {
-  var (governor, id) = trained_source(2000)
+  var governor = new_governor(allowance: 25_000, period: millisecond)
+  id = add_trained(edit governor, gap: 2000)
   expect governor.polled(id, start + 500_000, found: 0) == :spin(start + 510_000)
   expect governor.polled(id, start, found: 0) == :spin(start + 10_000)
   expect governor.allowance_left(start) == 5000
 }
 
 test "sources spin on the same allowance" {
-  var (governor, id) = trained_source(2000)
-  other = governor.add_trained(100)
+  var governor = new_governor(allowance: 25_000, period: millisecond)
+  id = add_trained(edit governor, gap: 2000)
+  other = add_trained(edit governor, gap: 100)
   expect governor.polled(id, start, found: 0) == :spin(start + 10_000)
   expect governor.polled(other, start, found: 0) == :spin(start + 5000)
   expect governor.allowance_left(start) == 10_000
@@ -233,16 +236,18 @@ fn Governor.spin_after_event(edit self, id: SourceId, now: Instant) -> Int {
 }
 
 test "a busy source is refused the time that's held for one that starts late" {
-  var governor = Governor.new(spin_allowance: 20_000, period: millisecond)
-  (busy, late) = (governor.add_trained(2000), governor.add_trained(2000))
+  var governor = new_governor(allowance: 20_000, period: millisecond)
+  busy = add_trained(edit governor, gap: 2000)
+  late = add_trained(edit governor, gap: 2000)
   expect governor.spin_after_event(busy, start) == 10_000
   expect governor.spin_after_event(busy, start + 250_000) == 2500
   expect governor.spin_after_event(late, start + 300_000) == 7500
 }
 
 test "a source that could only borrow less than half a wake-up is refused, and isn't charged" {
-  var governor = Governor.new(spin_allowance: 20_000, period: millisecond)
-  (busy, _) = (governor.add_trained(2000), governor.add_trained(2000))
+  var governor = new_governor(allowance: 20_000, period: millisecond)
+  busy = add_trained(edit governor, gap: 2000)
+  _ = add_trained(edit governor, gap: 2000)
   expect governor.spin_after_event(busy, start) == 10_000
   now = start + 249_999
   expect governor.spin_after_event(busy, now) == 0
@@ -252,22 +257,24 @@ test "a source that could only borrow less than half a wake-up is refused, and i
 }
 
 test "the time that's held for several sources goes to the first that asks within its share" {
-  var governor = Governor.new(spin_allowance: 9000, period: millisecond)
-  (busy, first, second) =
-    (governor.add_trained(2000), governor.add_trained(2000), governor.add_trained(2000))
+  var governor = new_governor(allowance: 9000, period: millisecond)
+  busy = add_trained(edit governor, gap: 2000)
+  first = add_trained(edit governor, gap: 2000)
+  second = add_trained(edit governor, gap: 2000)
   expect governor.spin_after_event(busy, start + 500_000) == 6000
   expect governor.spin_after_event(first, start + 500_000) == 3000
   expect governor.spin_after_event(second, start + 500_000) == 0
 }
 
 test "nothing spins without an allowance" {
-  var governor = Governor.new(spin_allowance: 0, period: millisecond)
-  id = governor.add_trained(2000)
+  var governor = new_governor(allowance: 0, period: millisecond)
+  id = add_trained(edit governor, gap: 2000)
   expect governor.polled(id, start, found: 0) == :last_check
 }
 
 test "a busy source that slept through a lull is woken at once" {
-  var (governor, id) = trained_source(2000)
+  var governor = new_governor(allowance: 25_000, period: millisecond)
+  id = add_trained(edit governor, gap: 2000)
   expect governor.polled(id, start, found: 0) == :spin(start + 10_000)
   expect governor.polled(id, start + 10_000, found: 0) == :last_check
   expect governor.polled(id, start + 10_000, found: 0) == :sleep
@@ -275,8 +282,8 @@ test "a busy source that slept through a lull is woken at once" {
 }
 
 test "a source that was refused in one period is woken at once after a lull in the next" {
-  var governor = Governor.new(spin_allowance: 10_000, period: millisecond)
-  id = governor.add_trained(2000)
+  var governor = new_governor(allowance: 10_000, period: millisecond)
+  id = add_trained(edit governor, gap: 2000)
   expect governor.polled(id, start, found: 0) == :spin(start + 10_000)
   expect governor.polled(id, start + 9000, found: 1) == :poll_again
   expect governor.polled(id, start + 10_000, found: 0) == :last_check
@@ -293,13 +300,15 @@ test "a source that was refused in one period is woken at once after a lull in t
 }
 
 test "an event that's gathered just before the clock's last reading is still handed over" {
-  var (governor, id) = trained_source(20_000)
+  var governor = new_governor()
+  id = add_trained(edit governor, gap: 20_000)
   expect governor.arrived(id, (1 << 62) - 1) == :gather(1 << 62)
   expect governor.timer_fired(id, 1 << 62) == :wake
 }
 
 test "a spin ends at the clock's last reading" {
-  var (governor, id) = trained_source(2000)
+  var governor = new_governor(allowance: 25_000, period: millisecond)
+  id = add_trained(edit governor, gap: 2000)
   expect governor.polled(id, (1 << 62) - 1, found: 0) == :spin(1 << 62)
   expect governor.polled(id, 1 << 62, found: 0) == :last_check
 }

@@ -1,28 +1,6 @@
 // Checks when a polled source is gathered because its spins keep finding nothing.
 import pollwake { Governor, Instant, Limits, SourceId, Span, Tuning, WakerAction, millisecond }
-
-const usual = Limits { delay_limit: 200_000 }
-
-// Reports empty polls from `start` on, until the worker is asleep.
-fn Governor.settle(edit self, id: SourceId, start: Instant) {
-  var now = start, action = @polled(id, start, found: 0)
-  while action is :spin(deadline) {
-    now = deadline
-    action = @polled(id, now, found: 0)
-  }
-
-  expect action == :last_check
-  expect @polled(id, now, found: 0) == :sleep
-}
-
-// Adds a polled source whose worker is asleep, and has never spun or been woken.
-fn Governor.add_trained(edit self, limits: Limits = usual) -> SourceId {
-  id = @add_source(limits)
-  for now in 0..=15_000 by 1000 { _ = @polled(id, now, found: 1) }
-  @settle(id, 15_000)
-  for _ in 0..15 { @woke(id, 5000) }
-  id
-}
+import ./setup { add_trained, new_governor, settle, usual }
 
 // Sends bursts 20 us apart. Each wakes the worker, whose spin then fails.
 fn Governor.send_bursts(edit self, id: SourceId, start: Instant, bursts: Size) {
@@ -31,7 +9,7 @@ fn Governor.send_bursts(edit self, id: SourceId, start: Instant, bursts: Size) {
     expect @arrived(id, at) == :wake
     for later in [1000, 2000] { expect @arrived(id, at + later) == :nothing }
     expect @polled(id, at + 5000, found: 3) == :poll_again
-    @settle(id, at + 5000)
+    settle(edit self, :lone(id), at + 5000)
   }
 }
 
@@ -47,10 +25,10 @@ fn Governor.pay_spins(edit self, id: SourceId, start: Instant, spins: Size) {
 fn after_bursts(
   bursts: Size,
   limits: Limits = usual,
-  spin_allowance: Span = 10 * millisecond,
+  allowance: Span = 10 * millisecond,
 ) -> (Governor, SourceId) {
-  var governor = Governor.new(spin_allowance, period: 10 * millisecond)
-  id = governor.add_trained(limits)
+  var governor = new_governor(allowance)
+  id = add_trained(edit governor, gap: 1000, limits: limits)
   governor.send_bursts(id, 100_000, bursts)
   (governor, id)
 }
@@ -89,7 +67,7 @@ test "a timer's wake-up counts from when the timer was reported" {
   expect governor.arrived(id, 260_000) == :gather(358_000)
   expect governor.timer_fired(id, 360_000) == :wake
   expect governor.polled(id, 365_000, found: 1) == :poll_again
-  governor.settle(id, 365_000)
+  settle(edit governor, :lone(id), 365_000)
   (at, answer) = each((409_000, WakerAction.gather(507_000)), (410_000, WakerAction.wake))
   expect governor.arrived(id, at) == answer
 }
@@ -100,7 +78,7 @@ test "a worker is woken at once again when most of its last 15 spins have paid" 
   expect governor.arrived(id, 300_000) == :wake
   expect governor.polled(id, 305_000, found: 1) == :poll_again
   governor.pay_spins(id, 305_000, paid)
-  governor.settle(id, 305_000 + paid * 1000)
+  settle(edit governor, :lone(id), 305_000 + paid * 1000)
   expect governor.arrived(id, 330_000) == answer
 }
 
@@ -109,7 +87,7 @@ test "a full batch that began too soon wakes the worker, and counts as its last 
   expect governor.arrived(id, 260_000, count: 2) == :gather(264_000)
   expect governor.arrived(id, 262_000) == :wake
   expect governor.polled(id, 267_000, found: 3) == :poll_again
-  governor.settle(id, 267_000)
+  settle(edit governor, :lone(id), 267_000)
   (at, answer) = each((311_999, WakerAction.gather(315_999)), (312_000, WakerAction.wake))
   expect governor.arrived(id, at) == answer
 }
@@ -122,7 +100,7 @@ test "a spin has failed even if the last check then finds an event" {
 
   // These eight spins leave exactly eight failures among the last 15, counting the one above.
   governor.pay_spins(id, 245_000, 7)
-  governor.settle(id, 252_000)
+  settle(edit governor, :lone(id), 252_000)
   expect governor.arrived(id, 260_000) == :gather(358_000)
 }
 
@@ -142,28 +120,28 @@ test "a spin has failed if it's ended after a second of spinning, which isn't a 
 test "a spin that's answered with another isn't counted" {
   var (governor, id) = after_bursts(6)
   for now in 220_000..220_020 { expect governor.polled(id, now, found: 0) == :spin(225_000) }
-  governor.settle(id, 225_000)
+  settle(edit governor, :lone(id), 225_000)
   expect governor.arrived(id, 230_000) == :wake
   expect governor.polled(id, 235_000, found: 1) == :poll_again
-  governor.settle(id, 235_000)
+  settle(edit governor, :lone(id), 235_000)
   expect governor.arrived(id, 250_000) == :gather(348_000)
 }
 
 test "a spin that the allowance cuts short isn't counted" {
-  var (governor, id) = after_bursts(6, spin_allowance: 32_000)
+  var (governor, id) = after_bursts(6, allowance: 32_000)
   expect governor.polled(id, 220_000, found: 0) == :spin(222_000)
-  governor.settle(id, 222_000)
+  settle(edit governor, :lone(id), 222_000)
 
   // It takes two more failures, in the next period, to make eight. The first ends the refusal.
   next = 10 * millisecond
-  governor.settle(id, next)
+  settle(edit governor, :lone(id), next)
   governor.send_bursts(id, next + 20_000, 1)
   expect governor.arrived(id, next + 40_000) == :gather(next + 138_000)
 }
 
 test "nothing comes too soon for a source that was never woken, though another was" {
   var (governor, _) = after_bursts(8)
-  id = governor.add_trained()
-  for spin in 0..15 { governor.settle(id, 20_000 + spin * 5000) }
+  id = add_trained(edit governor, gap: 1000)
+  for spin in 0..15 { settle(edit governor, :lone(id), 20_000 + spin * 5000) }
   expect governor.arrived(id, each(0, 260_000)) == :wake
 }

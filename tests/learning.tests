@@ -1,22 +1,19 @@
 // Checks what a Governor learns, above all from a caller that stops reporting arrivals as it polls.
-import pollwake { Estimates, Governor, Limits, SourceId, millisecond }
+import pollwake { Estimates, millisecond }
 import random
-
-fn new_source() -> (Governor, SourceId) {
-  var governor = Governor.new(spin_allowance: millisecond / 10, period: millisecond)
-  id = governor.add_source(Limits { delay_limit: millisecond })
-  (governor, id)
-}
+import ./setup { new_governor, usual }
 
 test "events that are found together are spread over the time since the last ones" {
-  var (governor, id) = new_source()
+  var governor = new_governor()
+  id = governor.add_source(usual)
   found = each(1, 2, 6)
   for n in 0..=8 { _ = governor.polled(id, n * 6000, found) }
   expect governor.estimates(id).typical_gap == 6000 / found
 }
 
 test "steady traffic keeps its mode when it's reported in groups of different sizes" {
-  var (governor, id) = new_source()
+  var governor = new_governor()
+  id = governor.add_source(usual)
   for _ in 0..15 { governor.woke(id, 5000) }
   var at = 0
   for report in 0..20 {
@@ -28,7 +25,8 @@ test "steady traffic keeps its mode when it's reported in groups of different si
 }
 
 test "events that are found before they're reported don't hide those after the next sleep" {
-  var (governor, id) = new_source()
+  var governor = new_governor()
+  id = governor.add_source(usual)
   expect governor.polled(id, 0, found: 100) == :poll_again
   expect governor.arrived(id, 0, count: 100) == :nothing
   expect governor.polled(id, 0, found: 0) == :last_check
@@ -39,14 +37,16 @@ test "events that are found before they're reported don't hide those after the n
 }
 
 test "reported events aren't counted again when they're found a few at a time" {
-  var (governor, id) = new_source()
+  var governor = new_governor()
+  id = governor.add_source(usual)
   for n in 0..20 { _ = governor.arrived(id, n * 1000) }
   for n in 0..20 { _ = governor.polled(id, 20_000 + n, found: 1) }
   expect governor.estimates(id).typical_gap == 1000
 }
 
 test "an event that's reported between an empty poll and its report is counted once" {
-  var (governor, id) = new_source()
+  var governor = new_governor()
+  id = governor.add_source(usual)
   for n in 0..=8 {
     _ = governor.arrived(id, n * 1000)
     expect governor.polled(id, n * 1000, found: 0) == :last_check
@@ -57,7 +57,8 @@ test "an event that's reported between an empty poll and its report is counted o
 }
 
 test "events that are reported out of order share the next gap" {
-  var (governor, id) = new_source()
+  var governor = new_governor()
+  id = governor.add_source(usual)
   (late_reports, count) = (each(1, 7), each(1, 3))
   for n in 1..=9 {
     _ = governor.arrived(id, n * 88_000)
@@ -68,13 +69,15 @@ test "events that are reported out of order share the next gap" {
 }
 
 test "events that share a reading of the clock aren't out of order" {
-  var (governor, id) = new_source()
+  var governor = new_governor()
+  id = governor.add_source(usual)
   for _ in 0..=8 { _ = governor.arrived(id, 1000) }
   expect governor.estimates(id).typical_gap == 0
 }
 
 test "gaps are measured again from the eighth report in a row that's out of order" {
-  var (governor, id) = new_source()
+  var governor = new_governor()
+  id = governor.add_source(usual)
   _ = governor.arrived(id, millisecond)
   for n in 1..=16 {
     expect governor.estimates(id).typical_gap == 1 << 55
@@ -85,7 +88,8 @@ test "gaps are measured again from the eighth report in a row that's out of orde
 }
 
 test "steady traffic keeps its mode when one of two senders reports late" {
-  var (governor, id) = new_source()
+  var governor = new_governor()
+  id = governor.add_source(usual)
   for _ in 0..15 { governor.woke(id, 5000) }
   for round in 1..20 {
     for at in [round * 40_000, round * 40_000 - 20_000] {
@@ -96,7 +100,8 @@ test "steady traffic keeps its mode when one of two senders reports late" {
 }
 
 test "a new source is woken at once until 8 gaps and 8 wake-ups have been measured" {
-  var (governor, id) = new_source()
+  var governor = new_governor()
+  id = governor.add_source(usual)
   (gaps, wake_ups) = (each(7, 8), each(7, 8))
   for n in 0..=gaps { _ = governor.arrived(id, n * 1000) }
   for _ in 0..wake_ups { governor.woke(id, 5000) }
@@ -105,7 +110,8 @@ test "a new source is woken at once until 8 gaps and 8 wake-ups have been measur
 }
 
 test "evenly spaced events are learned exactly, however they're grouped" (seed: u64) {
-  var (governor, id) = new_source()
+  var governor = new_governor()
+  id = governor.add_source(usual)
   var rng = random.new(seed), oldest = 0, reported = 0
   gap = rng.between(1, millisecond)
   for group in 0..60 {
@@ -125,7 +131,8 @@ test "evenly spaced events are learned exactly, however they're grouped" (seed: 
 
 // A late event can be counted in another gap than its own, but only among those of one round.
 test "senders that take turns are learned from, however late each of them reports" (seed: u64) {
-  var (governor, id) = new_source()
+  var governor = new_governor()
+  id = governor.add_source(usual)
   var rng = random.new(seed)
   (senders, gap) = (each(2, 3, 4), rng.between(1, millisecond))
   lags = List.filled_by(senders, _ => rng.below(20 * gap))
@@ -164,7 +171,8 @@ fn History.estimates(self) -> Estimates {
 }
 
 test "each event is learned from once, when it's reported or else when it's found" (seed: u64) {
-  var (governor, id) = new_source()
+  var governor = new_governor(allowance: millisecond / 10, period: millisecond)
+  id = governor.add_source(usual)
   var rng = random.new(seed), history = History {}
   var now = 0, reported = 0, unreported = 0, must_report = true
   for _ in 0..300 {

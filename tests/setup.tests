@@ -76,6 +76,20 @@ pub fn train(edit governor: Governor, sources: [Source], gap: Span = us) {
   report_events(edit governor, sources, gap)
 }
 
+// Adds a trained source whose worker is asleep, and has never spun, been refused or been woken.
+pub fn add_trained(edit governor: Governor, gap: Span, limits: Limits = usual) -> SourceId {
+  id = governor.add_source(limits)
+  train_asleep(edit governor, [:lone(id)], gap)
+  id
+}
+
+// The wake-ups come last, since even a busy worker doesn't spin until they've been measured.
+fn train_asleep(edit governor: Governor, sources: [Source], gap: Span) {
+  report_events(edit governor, sources, gap)
+  fall_asleep(edit governor, sources[0], 31 * gap)
+  report_wake_ups(edit governor, sources[0])
+}
+
 fn report_wake_ups(edit governor: Governor, source: Source) {
   for _ in 0..15 { source.woke(edit governor, wake_cost) }
 }
@@ -89,6 +103,18 @@ fn report_events(edit governor: Governor, sources: [Source], gap: Span) {
 // Expects the source's worker to make its last check and sleep, without any more spinning.
 pub fn fall_asleep(edit governor: Governor, source: Source, now: Instant) {
   expect source.polled(edit governor, now) == :last_check
+  expect source.polled(edit governor, now) == :sleep
+}
+
+// Reports empty polls from `start` on, through any spins, until the source's worker is asleep.
+pub fn settle(edit governor: Governor, source: Source, start: Instant) {
+  var now = start, action = source.polled(edit governor, start)
+  while action is :spin(deadline) {
+    now = deadline
+    action = source.polled(edit governor, now)
+  }
+
+  expect action == :last_check
   expect source.polled(edit governor, now) == :sleep
 }
 
