@@ -1,7 +1,7 @@
 // Prepares Governors and workers for the tests. All times are in nanoseconds, as the package's are.
 import pollwake {
   Found, Governor, Instant, Limits, MemberId, MemberLimits, Mode, SourceId, Span, Tick, WakerAction,
-  WorkerAction,
+  WorkerAction, WorkerId,
 }
 import sim
 import tasks
@@ -81,6 +81,19 @@ pub fn add_trained(edit governor: Governor, gap: Span, limits: Limits = usual) -
   id = governor.add_source(limits)
   train_asleep(edit governor, [:lone(id)], gap)
   id
+}
+
+// Does the same for a shared worker with two members, whose events came from each in turn.
+pub fn add_trained_pair(
+  edit governor: Governor,
+  gap: Span,
+  a_limits: MemberLimits = usual_member,
+  b_limits: MemberLimits = usual_member,
+) -> (WorkerId, MemberId, MemberId) {
+  worker = governor.add_worker()
+  (a, b) = (governor.add_member(worker, a_limits), governor.add_member(worker, b_limits))
+  train_asleep(edit governor, [:member(a), :member(b)], gap)
+  (worker, a, b)
 }
 
 // The wake-ups come last, since even a busy worker doesn't spin until they've been measured.
