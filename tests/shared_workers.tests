@@ -1,85 +1,21 @@
-// Checks a worker that serves many sources. The helpers here take times in microseconds.
-import pollwake {
-  Estimates, Found, Governor, Limits, MemberId, MemberLimits, Percent, WakerAction, WorkerAction,
-  WorkerId,
-}
+// Checks a worker that serves many sources.
+import pollwake { Estimates, Found, MemberId, MemberLimits, WakerAction }
 import sim
-import tasks
+import ./setup { add_trained_pair, new_governor, panics, settle, train, us, usual, usual_member }
 
-const us = pollwake.microsecond
-const usual = MemberLimits { delay_limit: 200 * us }
 const tight = MemberLimits { delay_limit: 30 * us }
+const small_batch = MemberLimits { ..usual_member, max_batch: 3 }
 
-// An event loop with three sources. B has a tight limit, and C a small batch.
-type Server { governor: Governor, worker: WorkerId, a: MemberId, b: MemberId, c: MemberId }
+// With this gap, a batch has 5 events, and is held for 80 us if the limits allow.
+const gap = 10 * us
 
-fn Server.new(
-  a_limits: MemberLimits = usual,
-  b_limits: MemberLimits = tight,
-  allowance: Int = 10_000,
-  waking_percent: Percent? = none,
-) -> Server {
-  var governor = Governor.new(spin_allowance: allowance * us, period: 10_000 * us)
-  worker = if waking_percent is some(percent) {
-    governor.add_worker(percent)
-  } else {
-    governor.add_worker()
-  }
-
-  a = governor.add_member(worker, a_limits)
-  b = governor.add_member(worker, b_limits)
-  c = governor.add_member(worker, MemberLimits { ..usual, max_batch: 3 })
-  Server { governor, worker, a, b, c }
-}
-
-fn Server.add(edit self) -> MemberId { @governor.add_member(@worker, usual) }
-
-// Reports a round that found one event for each item.
-fn Server.round(edit self, now: Int, members: [MemberId] = []) -> WorkerAction {
-  @governor.worker_polled(@worker, now * us, members.map(member => Found { member, count: 1 }))
-}
-
-fn Server.arrive(edit self, member: MemberId, at: Int, count: Int = 1) -> WakerAction {
-  @governor.member_arrived(member, at * us, count)
-}
-
-fn Server.timer(edit self, now: Int) -> WakerAction {
-  @governor.worker_timer_fired(@worker, now * us)
-}
-
-fn until(deadline: Int) -> WakerAction { :gather(deadline * us) }
-
-fn Server.woke(edit self, cost: Int) { @governor.worker_woke(@worker, cost * us) }
-
-// Reports wake-ups of 5 us, and then 32 rounds that find an event from A and B in turn.
-fn Server.train(edit self, gap: Int = 10) {
-  for _ in 0..15 { @woke(5) }
-  for n in 0..32 {
-    expect @round(n * gap, [if n % 2 == 0 { @a } else { @b }]) == :poll_again
-  }
-}
-
-// Reports empty rounds from `start` on, until the worker is asleep.
-fn Server.settle(edit self, start: Int) {
-  var now = start, action = @round(start)
-  while action is :spin(deadline) {
-    now = deadline / us
-    action = @round(now)
-  }
-
-  expect action == :last_check
-  expect @round(now) == :sleep
-}
-
-fn trained(a_limits: MemberLimits = usual, b_limits: MemberLimits = tight) -> Server {
-  var server = Server.new(a_limits, b_limits)
-  server.train()
-  server.settle(310)
-  server
-}
+// A round that found one event for each item.
+fn round(members: [MemberId]) -> List<Found> { members.map(member => Found { member, count: 1 }) }
 
 test "a worker learns from all its sources together, and each source from its own events" {
-  Server { governor, worker, a, b, c } = trained()
+  var governor = new_governor()
+  (worker, a, b) = add_trained_pair(edit governor, gap, b_limits: tight)
+  c = governor.add_member(worker, small_batch)
   expect governor.worker_estimates(worker)
     == Estimates { typical_gap: 10 * us, typical_wake_cost: 5 * us, slowest_wake_cost: 5 * us }
   expect governor.worker_mode(worker) == :gathered
@@ -88,186 +24,224 @@ test "a worker learns from all its sources together, and each source from its ow
 }
 
 test "a worker's mode follows its own waking percent" {
-  var server = Server.new(waking_percent: 50)
-  server.train()
-  expect server.governor.worker_mode(server.worker) == :immediate
+  var governor = new_governor()
+  worker = governor.add_worker(waking_percent: 50)
+  (a, b) = (governor.add_member(worker, usual_member), governor.add_member(worker, tight))
+  train(edit governor, [:member(a), :member(b)], gap)
+  expect governor.worker_mode(worker) == :immediate
 }
 
 test "a round is one poll of its total, even if it lists a source twice" {
-  var server = Server.new()
+  var governor = new_governor()
+  worker = governor.add_worker()
+  (a, b) = (governor.add_member(worker, usual_member), governor.add_member(worker, tight))
   for n in 0..=8 {
-    _ = server.round(n * 12, [server.a, server.b, server.a, server.a])
+    _ = governor.worker_polled(worker, n * 12 * us, round([a, b, a, a]))
   }
 
-  expect server.governor.worker_estimates(server.worker).typical_gap == 3 * us
-  expect server.governor.typical_gap(server.a) == 4 * us
-    and server.governor.typical_gap(server.b) == 12 * us
+  expect governor.worker_estimates(worker).typical_gap == 3 * us
+  expect governor.typical_gap(a) == 4 * us and governor.typical_gap(b) == 12 * us
 }
 
 test "a round that lists only sources that gave nothing is empty" {
-  var server = Server.new()
-  nothing = [Found { member: server.a, count: 0 }, Found { member: server.b, count: 0 }]
-  expect server.governor.worker_polled(server.worker, 0, nothing) == :last_check
-  expect server.governor.worker_polled(server.worker, 0, nothing) == :sleep
+  var governor = new_governor()
+  worker = governor.add_worker()
+  (a, b) = (governor.add_member(worker, usual_member), governor.add_member(worker, tight))
+  nothing = [Found { member: a, count: 0 }, Found { member: b, count: 0 }]
+  expect governor.worker_polled(worker, 0, nothing) == :last_check
+  expect governor.worker_polled(worker, 0, nothing) == :sleep
 }
 
 test "a worker has the same share as a source that has its own, however many it serves" {
-  var server = Server.new(allowance: 8)
-  for _ in 0..1000 { _ = server.add() }
-  _ = server.governor.add_source(Limits { delay_limit: 200 * us })
-  server.train(gap: 1)
+  var governor = new_governor(allowance: 8 * us)
+  worker = governor.add_worker()
+  (a, b) = (governor.add_member(worker, usual_member), governor.add_member(worker, tight))
+  for _ in 0..1000 { _ = governor.add_member(worker, usual_member) }
+  _ = governor.add_source(usual)
+  train(edit governor, [:member(a), :member(b)])
 
   // Beyond its half, it can only borrow the little that has been released by now.
-  expect server.round(31) == :spin(35 * us + 12)
+  expect governor.worker_polled(worker, 31 * us, []) == :spin(35 * us + 12)
 }
 
 test "a batch is due at the earliest of its events' deadlines" {
-  var server = trained()
-  expect server.arrive(server.a, 1000) == until(1080)
-  expect server.arrive(server.b, 1010) == until(1035)
-  expect server.arrive(server.a, 1020) == until(1035)
-  expect server.timer(1034) == until(1035)
-  expect server.timer(1035) == :wake
-  expect server.arrive(server.c, 1036) == :nothing
+  var governor = new_governor()
+  (worker, a, b) = add_trained_pair(edit governor, gap, b_limits: tight)
+  c = governor.add_member(worker, small_batch)
+  expect governor.member_arrived(a, 1000 * us) == :gather(1080 * us)
+  expect governor.member_arrived(b, 1010 * us) == :gather(1035 * us)
+  expect governor.member_arrived(a, 1020 * us) == :gather(1035 * us)
+  expect governor.worker_timer_fired(worker, 1034 * us) == :gather(1035 * us)
+  expect governor.worker_timer_fired(worker, 1035 * us) == :wake
+  expect governor.member_arrived(c, 1036 * us) == :nothing
 }
 
 test "an event isn't held if the worker's gap exceeds its source's slack" {
-  (limit, answer) = each((15, until(1020)), (14, WakerAction.wake))
-  var server = trained(b_limits: MemberLimits { delay_limit: limit * us })
-  expect server.arrive(server.a, 1000) == until(1080)
-  expect server.arrive(server.b, 1010) == answer
+  (limit, answer) = each((15 * us, WakerAction.gather(1020 * us)), (14 * us, WakerAction.wake))
+  var governor = new_governor()
+  limits = MemberLimits { delay_limit: limit }
+  (_, a, b) = add_trained_pair(edit governor, gap, b_limits: limits)
+  expect governor.member_arrived(a, 1000 * us) == :gather(1080 * us)
+  expect governor.member_arrived(b, 1010 * us) == answer
 }
 
 test "all the sources' events fill one batch" {
-  var server = trained()
-  for n, member in [server.a, server.c, server.a, server.c] {
-    expect server.arrive(member, 1000 + n) == until(1080)
+  var governor = new_governor()
+  (worker, a, _) = add_trained_pair(edit governor, gap)
+  c = governor.add_member(worker, small_batch)
+  for n, member in [a, c, a, c] {
+    expect governor.member_arrived(member, (1000 + n) * us) == :gather(1080 * us)
   }
 
-  expect server.arrive(server.a, 1004) == :wake
+  expect governor.member_arrived(a, 1004 * us) == :wake
 }
 
 test "a source's own largest batch wakes the worker, and starts afresh with each batch" {
-  var server = trained()
-  for start in [1000, 2000] {
-    expect server.arrive(server.c, start) == until(start + 80)
-    expect server.arrive(server.c, start + 1) == until(start + 80)
-    expect server.arrive(server.c, start + 2) == :wake
-    expect server.round(start + 7, [server.c, server.c, server.c]) == :poll_again
-    server.settle(start + 7)
+  var governor = new_governor()
+  (worker, a, _) = add_trained_pair(edit governor, gap)
+  c = governor.add_member(worker, small_batch)
+  for start in [1000 * us, 2000 * us] {
+    expect governor.member_arrived(c, start) == :gather(start + 80 * us)
+    expect governor.member_arrived(c, start + us) == :gather(start + 80 * us)
+    expect governor.member_arrived(c, start + 2 * us) == :wake
+    expect governor.worker_polled(worker, start + 7 * us, round([c, c, c])) == :poll_again
+    settle(edit governor, :member(a), start + 7 * us)
   }
 }
 
 test "a source is held for at most twice the time that its largest batch should take to fill" {
-  var server = trained(a_limits: MemberLimits { ..usual, max_batch: 2 })
-  expect server.arrive(server.a, 1000) == until(1040)
+  var governor = new_governor()
+  limits = MemberLimits { ..usual_member, max_batch: 2 }
+  (_, a, _) = add_trained_pair(edit governor, gap, a_limits: limits)
+  expect governor.member_arrived(a, 1000 * us) == :gather(1040 * us)
 }
 
 test "a batch keeps the wake-up costs that it began with, for sources that join it later" {
-  var server = trained()
-  expect server.arrive(server.a, 1000) == until(1080)
-  server.woke(20)
-  expect server.arrive(server.b, 1010) == until(1035)
+  var governor = new_governor()
+  (worker, a, b) = add_trained_pair(edit governor, gap, b_limits: tight)
+  expect governor.member_arrived(a, 1000 * us) == :gather(1080 * us)
+  governor.worker_woke(worker, 20 * us)
+  expect governor.member_arrived(b, 1010 * us) == :gather(1035 * us)
 }
 
 test "a cost that's reported before a batch begins counts for all its sources" {
-  var server = trained()
-  server.woke(20)
-  expect server.arrive(server.a, 1000) == until(1080)
-  expect server.arrive(server.b, 1010) == until(1020)
+  var governor = new_governor()
+  (worker, a, b) = add_trained_pair(edit governor, gap, b_limits: tight)
+  governor.worker_woke(worker, 20 * us)
+  expect governor.member_arrived(a, 1000 * us) == :gather(1080 * us)
+  expect governor.member_arrived(b, 1010 * us) == :gather(1020 * us)
 }
 
 test "an event that's reported late is held from its own time" {
-  var server = trained()
-  expect server.arrive(server.a, 1000) == until(1080)
-  expect server.arrive(server.b, 990) == until(1015)
+  var governor = new_governor()
+  (_, a, b) = add_trained_pair(edit governor, gap, b_limits: tight)
+  expect governor.member_arrived(a, 1000 * us) == :gather(1080 * us)
+  expect governor.member_arrived(b, 990 * us) == :gather(1015 * us)
 }
 
 test "an arrival on a source that has just joined cancels the last check" {
-  var server = Server.new()
-  server.train()
-  expect server.round(310) == :last_check
-  d = server.add()
-  expect server.arrive(d, 311) == :nothing
-  expect server.round(312) == :last_check
-  expect server.round(313, [d]) == :poll_again
-  expect server.round(314) == :last_check
-  expect server.round(315) == :sleep
+  var governor = new_governor()
+  worker = governor.add_worker()
+  (a, b) = (governor.add_member(worker, usual_member), governor.add_member(worker, tight))
+  train(edit governor, [:member(a), :member(b)], gap)
+  expect governor.worker_polled(worker, 310 * us, []) == :last_check
+  d = governor.add_member(worker, usual_member)
+  expect governor.member_arrived(d, 311 * us) == :nothing
+  expect governor.worker_polled(worker, 312 * us, []) == :last_check
+  expect governor.worker_polled(worker, 313 * us, round([d])) == :poll_again
+  expect governor.worker_polled(worker, 314 * us, []) == :last_check
+  expect governor.worker_polled(worker, 315 * us, []) == :sleep
 }
 
 test "a source that joins during the last check doesn't cancel it, and can wake the worker" {
-  var server = Server.new()
-  expect server.round(0) == :last_check
-  d = server.add()
-  expect server.round(1) == :sleep
-  expect server.arrive(d, 2) == :wake
+  var governor = new_governor()
+  worker = governor.add_worker()
+  _ = governor.add_member(worker, tight)
+  expect governor.worker_polled(worker, 0, []) == :last_check
+  d = governor.add_member(worker, usual_member)
+  expect governor.worker_polled(worker, us, []) == :sleep
+  expect governor.member_arrived(d, 2 * us) == :wake
 }
 
 test "a worker with many idle sources spins, and is woken at once unless it was refused" {
-  (allowance, answer) = each((10_000, WakerAction.wake), (5, until(125)))
-  var server = Server.new(allowance: allowance)
-  for _ in 0..1000 { _ = server.add() }
-  server.train(gap: 1)
-  expect server.round(31) == :spin(36 * us)
-  expect server.round(33, [server.a]) == :poll_again
-  server.settle(33)
-  expect server.arrive(server.b, 100) == answer
+  (allowance, answer) =
+    each((10_000 * us, WakerAction.wake), (5 * us, WakerAction.gather(125 * us)))
+  var governor = new_governor(allowance)
+  worker = governor.add_worker()
+  (a, b) = (governor.add_member(worker, usual_member), governor.add_member(worker, tight))
+  for _ in 0..1000 { _ = governor.add_member(worker, usual_member) }
+  train(edit governor, [:member(a), :member(b)])
+  expect governor.worker_polled(worker, 31 * us, []) == :spin(36 * us)
+  expect governor.worker_polled(worker, 33 * us, round([a])) == :poll_again
+  settle(edit governor, :member(a), 33 * us)
+  expect governor.member_arrived(b, 100 * us) == answer
 }
 
 test "a source's late reports don't hide its events after the worker's next sleep" {
-  var server = Server.new()
-  expect server.round(0, List.filled(100, server.a)) == :poll_again
-  expect server.arrive(server.a, 0, count: 100) == :nothing
-  server.settle(0)
-  for n in 1..=8 { _ = server.round(n, [server.a]) }
-  expect server.governor.typical_gap(server.a) == us
+  var governor = new_governor()
+  worker = governor.add_worker()
+  a = governor.add_member(worker, usual_member)
+  expect governor.worker_polled(worker, 0, round(List.filled(100, a))) == :poll_again
+  expect governor.member_arrived(a, 0, count: 100) == :nothing
+  settle(edit governor, :member(a), 0)
+  for n in 1..=8 { _ = governor.worker_polled(worker, n * us, round([a])) }
+  expect governor.typical_gap(a) == us
 }
 
 test "a source's longest limit and largest batch don't overflow, even as the clock ends" {
-  var server = trained()
-  d = server.governor.add_member(server.worker, MemberLimits { delay_limit: 1 << 55 })
-  expect server.governor.member_arrived(d, (1 << 62) - 1) == :gather(1 << 62)
-  expect server.governor.member_arrived(d, 1 << 62, count: each(1, 1 << 56)) == :wake
+  var governor = new_governor()
+  (worker, _, _) = add_trained_pair(edit governor, gap)
+  d = governor.add_member(worker, MemberLimits { delay_limit: 1 << 55 })
+  expect governor.member_arrived(d, (1 << 62) - 1) == :gather(1 << 62)
+  expect governor.member_arrived(d, 1 << 62, count: each(1, 1 << 56)) == :wake
 }
 
 test "a batch keeps its deadline and count when a source closes, and ignores its later arrivals" {
-  var server = trained()
-  expect server.arrive(server.a, 1000) == until(1080)
-  expect server.arrive(server.b, 1010) == until(1035)
-  server.governor.close(server.b)
-  d = server.add()
-  expect server.arrive(server.b, 1011, count: 5) == :nothing
-  expect server.arrive(d, 1012) == until(1035)
-  expect server.arrive(d, 1013) == until(1035)
-  expect server.arrive(d, 1014) == :wake
-  expect server.round(1019, [server.b]) == :poll_again
+  var governor = new_governor()
+  (worker, a, b) = add_trained_pair(edit governor, gap, b_limits: tight)
+  expect governor.member_arrived(a, 1000 * us) == :gather(1080 * us)
+  expect governor.member_arrived(b, 1010 * us) == :gather(1035 * us)
+  governor.close(b)
+  d = governor.add_member(worker, usual_member)
+  expect governor.member_arrived(b, 1011 * us, count: 5) == :nothing
+  expect governor.member_arrived(d, 1012 * us) == :gather(1035 * us)
+  expect governor.member_arrived(d, 1013 * us) == :gather(1035 * us)
+  expect governor.member_arrived(d, 1014 * us) == :wake
+  expect governor.worker_polled(worker, 1019 * us, round([b])) == :poll_again
 }
 
 test "an arrival for a closed source doesn't cancel the last check" {
-  var server = Server.new()
-  server.governor.close(server.a)
-  expect server.round(0) == :last_check
-  expect server.arrive(server.a, 0) == :nothing
-  expect server.round(0) == :sleep
+  var governor = new_governor()
+  worker = governor.add_worker()
+  a = governor.add_member(worker, usual_member)
+  _ = governor.add_member(worker, tight)
+  governor.close(a)
+  expect governor.worker_polled(worker, 0, []) == :last_check
+  expect governor.member_arrived(a, 0) == :nothing
+  expect governor.worker_polled(worker, 0, []) == :sleep
 }
 
 test "a closed source's id doesn't stand for the one that takes its place" {
-  var server = Server.new()
-  server.governor.close(server.a)
-  d = server.add()
-  server.governor.close(server.a)
-  for n in 0..=8 { _ = server.round(n, [server.a]) }
-  expect d != server.a and server.governor.is_open(d) and not server.governor.is_open(server.a)
-  expect server.governor.worker_estimates(server.worker).typical_gap == us
-  expect server.governor.typical_gap(d) == 1 << 55 and server.governor.typical_gap(server.a) is none
+  var governor = new_governor()
+  worker = governor.add_worker()
+  a = governor.add_member(worker, usual_member)
+  _ = governor.add_member(worker, tight)
+  governor.close(a)
+  d = governor.add_member(worker, usual_member)
+  governor.close(a)
+  for n in 0..=8 { _ = governor.worker_polled(worker, n * us, round([a])) }
+  expect d != a and governor.is_open(d) and not governor.is_open(a)
+  expect governor.worker_estimates(worker).typical_gap == us
+  expect governor.typical_gap(d) == 1 << 55 and governor.typical_gap(a) is none
 }
 
 test "adding and closing a source a million times takes no more memory" {
   set_time_limit(120s)
-  var server = trained()
-  server.governor.close(server.add())
+  var governor = new_governor()
+  (worker, _, _) = add_trained_pair(edit governor, gap)
+  governor.close(governor.add_member(worker, usual_member))
   allocated = sim.bytes_allocated(() => {
-    for _ in 0..1_000_000 { server.governor.close(server.add()) }
+    for _ in 0..1_000_000 { governor.close(governor.add_member(worker, usual_member)) }
   })
 
   expect allocated == 0
@@ -275,51 +249,45 @@ test "adding and closing a source a million times takes no more memory" {
 
 // Growing a list would take time in proportion to its size.
 test "closing allocates nothing, however many sources close in a row" {
-  var server = Server.new()
-  members = List.filled_by(1000, _ => server.add())
+  var governor = new_governor()
+  worker = governor.add_worker()
+  members = List.filled_by(1000, _ => governor.add_member(worker, usual_member))
   expect sim.bytes_allocated(() => {
-    for member in members { server.governor.close(member) }
+    for member in members { governor.close(member) }
   }) == 0
 }
 
 test "one worker's sources reuse the memory that another's have left" {
-  var server = Server.new()
-  other = server.governor.add_worker()
-  var members = List.filled_by(1000, _ => server.add())
-  for member in members { server.governor.close(member) }
+  var governor = new_governor()
+  worker = governor.add_worker()
+  other = governor.add_worker()
+  var members = List.filled_by(1000, _ => governor.add_member(worker, usual_member))
+  for member in members { governor.close(member) }
   allocated = sim.bytes_allocated(() => {
-    for edit member in members { member = server.governor.add_member(other, usual) }
+    for edit member in members { member = governor.add_member(other, usual_member) }
   })
 
   expect allocated == 0
 }
 
-// Whether reporting this round panics.
-fn Server.rejects(self, round: [Found]) -> Bool {
-  sim.allow_panics(1)
-  tasks.isolated(() => {
-    var governor = copy @governor
-    _ = governor.worker_polled(@worker, 0, round)
-    false
-  }) catch _ {
-    true
-  }
-}
-
 test "a round can't list another worker's source, even if it's closed or gave nothing" {
-  var server = Server.new()
-  stranger = server.governor.add_member(server.governor.add_worker(), usual)
-  if each(false, true) { server.governor.close(stranger) }
-  expect not server.rejects([Found { member: server.a, count: 1 }])
-  expect server.rejects([
-    Found { member: server.a, count: 1 },
-    Found { member: stranger, count: each(0, 1) },
-  ])
+  var governor = new_governor()
+  worker = governor.add_worker()
+  a = governor.add_member(worker, usual_member)
+  stranger = governor.add_member(governor.add_worker(), usual_member)
+  if each(false, true) { governor.close(stranger) }
+  own = Found { member: a, count: 1 }
+  mixed = [own, Found { member: stranger, count: each(0, 1) }]
+  expect not panics(governor, tried => _ = tried.worker_polled(worker, 0, [own]))
+  expect panics(governor, tried => _ = tried.worker_polled(worker, 0, mixed))
 }
 
 test "a round's total has the range of one poll's count" {
-  server = Server.new()
-  most = Found { member: server.a, count: 1 << 56 }
-  expect not server.rejects([most])
-  expect server.rejects([most, Found { member: server.b, count: 1 }])
+  var governor = new_governor()
+  worker = governor.add_worker()
+  (a, b) = (governor.add_member(worker, usual_member), governor.add_member(worker, tight))
+  most = Found { member: a, count: 1 << 56 }
+  too_many = [most, Found { member: b, count: 1 }]
+  expect not panics(governor, tried => _ = tried.worker_polled(worker, 0, [most]))
+  expect panics(governor, tried => _ = tried.worker_polled(worker, 0, too_many))
 }
