@@ -1,19 +1,16 @@
 // Checks the time that workers really spin. It's more than they're granted, since the last poll of
 // a grant ends after its deadline.
-import pollwake { Governor }
 import random { Rng }
-import ./simulation { Load, Simulation, Source }
-
-const us = pollwake.microsecond
+import ./setup { Source, new_governor, train, us }
+import ./simulation { Load, Simulation }
 
 test "a busy worker beside an idle one is told to make its last check" {
-  var governor = Governor.new(spin_allowance: 2000 * us, period: 10_000 * us)
-  busy = Source.add(edit governor, is_shared: each(false, true), delay_limit: 200 * us)
-  _ = Source.add(edit governor, is_shared: false, delay_limit: 200 * us)
-  for _ in 0..15 { busy.woke(edit governor, 5 * us) }
-  for now in 0..=16 * us by 2 * us { _ = busy.polled(edit governor, now, found: 1) }
+  var governor = new_governor(allowance: 2000 * us)
+  busy = Source.add(edit governor, is_shared: each(false, true))
+  _ = Source.add(edit governor)
+  train(edit governor, [busy], gap: 2 * us)
 
-  var now = 16 * us + 100
+  var now = 62 * us + 100
   while busy.polled(edit governor, now, if now % (2 * us) == 0 { 1 } else { 0 }) != :last_check {
     now += 100
     expect now < 2200 * us

@@ -1,50 +1,11 @@
 // Simulates workers that obey every answer, and counts the time that they really spin: from each
 // `:spin` to that worker's next reported poll. Every arrival is reported, and handling is free.
-import pollwake {
-  Found, Governor, Limits, MemberId, MemberLimits, Mode, SourceId, WakerAction, WorkerAction,
-  microsecond, millisecond,
-}
+import pollwake { Governor, Limits, Mode, WakerAction, microsecond, millisecond }
 import random { Rng }
+import ./setup { Source }
 
 const usual_wake_cost = 5 * microsecond
 const slow_wake_cost = millisecond
-
-// A source that has a worker to itself, or is the only member of a shared one.
-pub type Source = lone(SourceId) | member(MemberId)
-
-pub fn Source.add(edit governor: Governor, is_shared: Bool, delay_limit: Int) -> Source {
-  if not is_shared { return :lone(governor.add_source(Limits { delay_limit })) }
-  worker = governor.add_worker()
-  :member(governor.add_member(worker, MemberLimits { delay_limit }))
-}
-
-pub fn Source.arrived(self, edit governor: Governor, at: Int) -> WakerAction {
-  match self {
-    :lone(id) => governor.arrived(id, at)
-    :member(id) => governor.member_arrived(id, at)
-  }
-}
-
-pub fn Source.timer_fired(self, edit governor: Governor, now: Int) -> WakerAction {
-  match self {
-    :lone(id) => governor.timer_fired(id, now)
-    :member(id) => governor.worker_timer_fired(id.worker, now)
-  }
-}
-
-pub fn Source.polled(self, edit governor: Governor, now: Int, found: Size = 0) -> WorkerAction {
-  match self {
-    :lone(id) => governor.polled(id, now, found)
-    :member(id) => governor.worker_polled(id.worker, now, [Found { member: id, count: found }])
-  }
-}
-
-pub fn Source.woke(self, edit governor: Governor, cost: Int) {
-  match self {
-    :lone(id) => governor.woke(id, cost)
-    :member(id) => governor.worker_woke(id.worker, cost)
-  }
-}
 
 // A source's traffic, and how its worker behaves.
 pub data Load {
@@ -119,12 +80,7 @@ pub fn Simulation.most_spun(self) -> Int {
   List.filled_by(@periods, period => @workers.sum(worker => worker.spun[period])).max() else 0
 }
 
-pub fn Simulation.mode(self, worker: Size) -> Mode {
-  match @workers[worker].source {
-    :lone(id) => @governor.tuning(id).mode()
-    :member(id) => @governor.worker_mode(id.worker)
-  }
-}
+pub fn Simulation.mode(self, worker: Size) -> Mode { @workers[worker].source.mode(@governor) }
 
 pub fn Worker.mean_spun(self) -> Int { @spun.sum() / @spun.size }
 
