@@ -1,24 +1,20 @@
 // Checks that a worker sleeps after a second of spinning, so that its wake-ups are measured again.
 import pollwake { Governor }
-import ./setup { Source, fall_asleep, new_governor, second, train, us }
-import ./simulation { Load, Simulation }
+import ./setup { Source, fall_asleep, ms, new_governor, second, train, us }
+import ./simulation { Habits, Simulation, Stream, even_times }
 
-const period = 10_000 * us
+const period = 10 * ms
 
 test "a quiet source stops spinning once its wake-ups have become cheap" {
-  var simulation = Simulation.new(allowance: period, periods: 1000)
-  simulation.add(Load {
-    gap: 500 * us,
-    delay_limit: 2000 * us,
-    is_shared: each(false, true),
-    reports_every_poll: false,
-    slow_wake_ups: 8,
-  })
+  var simulation = Simulation.new(duration: 10 * second, allowance: period)
+  simulation.add(
+    [Stream { times: even_times(500 * us, 0, simulation.duration), delay_limit: 2 * ms }],
+    Habits { is_shared: each(false, true), reports_every_poll: false, slow_wake_ups: 8 },
+  )
 
   simulation.run()
-  spun = simulation.workers[0].spun
-  expect spun[700..800].sum() > second / 2
-  expect spun[900..].sum() == 0
+  expect simulation.totals(from: 7 * second, until: 8 * second).spin_time > second / 2
+  expect simulation.totals(from: 9 * second).spin_time == 0
   expect simulation.mode(0) == :immediate
 }
 
@@ -61,10 +57,14 @@ test "the second ends a grant that's under way, and an arrival doesn't start it 
 }
 
 test "a busy worker loses only one wake-up's time in each second" {
-  var simulation = Simulation.new(allowance: period, periods: 250)
-  simulation.add(Load { gap: 4 * us, is_shared: each(false, true), reports_every_poll: false })
+  var simulation = Simulation.new(duration: 2500 * ms, allowance: period)
+  simulation.add([Stream { times: even_times(4 * us, 0, simulation.duration) }], Habits {
+    is_shared: each(false, true),
+    reports_every_poll: false,
+  })
+
   simulation.run()
 
   // It takes eight wake-ups to learn that spinning pays, and then one after each second.
-  expect simulation.workers[0].wake_ups == 8 + 2
+  expect simulation.totals().wake_ups == 8 + 2
 }
