@@ -1,5 +1,8 @@
 # Notes
 
+## Open questions
+- **Should a new worker count only once toward the average that a loan is measured against?** If it's added after a period's first grant, it counts again each time that it asks after being refused a loan that's too short, until it gets one. That lowers the average, so the workers that are ahead can borrow a little less for the rest of that period. It looks like a slip, but mending it would change some `:spin` deadlines, so we've kept it. No rule that must always hold depends on it.
+
 ## Rules that must always hold
 1. No event is scheduled to wait past its own source's delay limit, whatever the timer's tick is, and whatever other sources arrive, join or close.
 2. A worker is never sent to sleep without an empty last check of all its sources, and an arrival on any open one cancels that check. So an event that arrives during the switch is never stranded.

@@ -9,7 +9,7 @@ import ./units { Instant, Span }
 pub type Period = Span where it >= 1
 
 // An account from an earlier period has its whole share, so a new period needn't visit them all.
-data Account { period_end: Int, unused_share: Span, granted: Int = 0, has_asked: Bool = false }
+data Account { period_end: Int, unused_share: Span, granted: Span = 0, has_asked: Bool = false }
 
 pub type Allowance {
   pub readonly per_period: Span,
@@ -41,14 +41,14 @@ pub fn Allowance.add_worker(edit self) {
   @accounts.push(Account { period_end: @period_end, unused_share: 0 })
 }
 
-// Returns how long a worker may spin for, starting at `now`. If it has no share left, and the time
-// that's held for others would cut its grant to less than `shortest_loan`, it gets nothing.
+// Returns how long a worker may spin for, starting at `now`, and charges it for that time.
+// `offer` has the rule for how much that is.
 pub fn Allowance.grant(
   edit self,
   worker: Size,
   now: Instant,
   wanted: Int,
-  shortest_loan: Span = 0,
+  shortest_loan: Span,
 ) -> Span {
   require worker < @accounts.size, wanted >= 0
 
@@ -88,33 +88,72 @@ pub fn Allowance.grant(
   time_left = @period_end - now
   if time_left > @period { return 0 }
 
-  var account = @accounts[worker]
-  if account.period_end != @period_end {
-    account = Account { period_end: @period_end, unused_share: @share }
-  }
+  account = @current_account(worker)
+  if not account.has_asked { @askers += 1 }
 
-  if not replace(edit account.has_asked, true) { @askers += 1 }
+  // A loan that's too short leaves the account as it was, so a new worker's next request counts it
+  // as an asker again. NOTES.md has an open question about that.
+  granted = @offer(account, wanted, time_left, shortest_loan) else return 0
+  @charge(worker, granted)
+  granted
+}
+
+// A worker can have the rest of its own share, or else all that isn't being held for the others.
+// Returns none if it has no share left, and what's held would cut it to under `shortest_loan`.
+fn Allowance.offer(
+  self,
+  account: Account,
+  wanted: Int,
+  time_left: Span,
+  shortest_loan: Span,
+) -> Span? {
+  proved require @askers > 0 and time_left <= @period and wanted >= 0
+
+  most = min(min(wanted, time_left), @left)
+  available = max(account.unused_share, @left - @held_for_others(account, time_left))
+
+  // A grant's last poll runs past its end, and more time is released meanwhile. If each such scrap
+  // were lent, it would pay for another whole poll, and the worker would never stop.
+  if account.unused_share == 0 and available < min(most, shortest_loan) { return none }
+  min(most, available)
+}
+
+// The time that this account can't borrow. It shrinks to nothing as the period goes by.
+fn Allowance.held_for_others(self, account: Account, time_left: Span) -> Int {
+  proved require @askers > 0 and time_left <= @period
+
+  their_shares = @unused_shares - account.unused_share
 
   // The lead is how far this worker is ahead of the average asker. If that weren't held back too,
   // whoever is spinning would take each bit of time as soon as it's released.
   lead = max(account.granted - (@per_period - @left) / @askers, 0)
-  own = account.unused_share
-  held_for_others = (@unused_shares - own + lead).mul_div(time_left, @period, :ceiling) else never
-  available = max(own, @left - held_for_others)
-  most = min(min(wanted, time_left), @left)
+  (their_shares + lead).mul_div(time_left, @period, :ceiling) else never
+}
 
-  // A grant's last poll runs past its end, and more time is released meanwhile. If each such scrap
-  // were lent, it would pay for another whole poll, and the worker would never stop.
-  if own == 0 and available < min(most, shortest_loan) { return 0 }
-  granted = min(most, available)
+// Takes a grant from the allowance, and from the worker's own share as far as that goes.
+fn Allowance.charge(edit self, worker: Size, granted: Span) {
+  proved require worker < @accounts.size and granted <= @left and @askers > 0
 
-  from_own = min(granted, own)
-  account.unused_share -= from_own
-  account.granted += granted
-  @accounts[worker] = account
+  account = @current_account(worker)
+  from_own = min(granted, account.unused_share)
+  @accounts[worker] = Account {
+    period_end: @period_end,
+    unused_share: account.unused_share - from_own,
+    granted: account.granted + granted,
+    has_asked: true,
+  }
+
   @unused_shares -= from_own
   @left -= granted
-  granted
+}
+
+// A worker's account for the latest period.
+fn Allowance.current_account(self, worker: Size) -> Account {
+  require worker < @accounts.size
+
+  account = @accounts[worker]
+  if account.period_end == @period_end { return account }
+  Account { period_end: @period_end, unused_share: @share }
 }
 
 pub fn Allowance.left_at(self, now: Instant) -> Span {
