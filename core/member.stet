@@ -35,9 +35,9 @@ pub fn Member.arrived(edit self, edit worker: Worker, at: Instant, count: Count)
   action = worker.arrived(at, count)
   :gathering(batch) = worker.phase else return action
   part = @part else @new_part(batch)
-  if count >= part.missing { return worker.limit_hold(at, 0, @limits.delay_limit) }
+  if count >= part.missing { return worker.wake(at) }
   @part = Part { ..part, missing: part.missing - count }
-  worker.limit_hold(at, part.hold, @limits.delay_limit)
+  worker.limit_hold(batch, at, part.hold, @limits.delay_limit)
 }
 
 fn Member.new_part(self, batch: Batch) -> Part {

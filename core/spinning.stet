@@ -35,17 +35,8 @@ fn Worker.found_nothing(
 ) -> WorkerAction {
   require account < allowance.accounts.size
 
-  if @phase is :checking {
-    @traffic.note_drained()
-    @phase = :asleep
-    @sleeps += 1
-    @first_spin = none
-    return :sleep
-  }
-
-  if @first_spin is some(first) and now - first >= longest_stint {
-    return @begin_last_check(is_refused: false)
-  }
+  if @phase is :checking { return @fall_asleep() }
+  if @is_stint_over(now) { return @begin_last_check(is_refused: false) }
 
   // A clock that goes back starts a new spin, or the worker would spin all the way to the old one.
   idle_since: Instant = if @phase is :spinning(since) { min(since, now) } else { now }
@@ -62,11 +53,23 @@ fn Worker.found_nothing(
   :spin(@granted_until)
 }
 
+fn Worker.is_stint_over(self, now: Instant) -> Bool {
+  @first_spin is some(first) and now - first >= longest_stint
+}
+
 fn Worker.begin_last_check(edit self, is_refused: Bool) -> WorkerAction {
   @was_refused = is_refused
   if @phase is :spinning(_) and not is_refused { @spins.add(:failed) }
   @phase = :checking
   :last_check
+}
+
+fn Worker.fall_asleep(edit self) -> WorkerAction {
+  @traffic.note_drained()
+  @phase = :asleep
+  @sleeps += 1
+  @first_spin = none
+  :sleep
 }
 
 // Polls are far quicker than wake-ups, so one more poll adds little to a loan of this length. With
