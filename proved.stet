@@ -1,6 +1,28 @@
-// The package's promises, for every sequence of calls. Each function here plays a caller, and
-// judges the governor only by the answers that it gives. Only the invariants look inside it.
-part promises/calls, promises/lulls, promises/members, promises/sharing, promises/threads
+// The package's promises, for every sequence of calls. This file is their index.
+//
+// Each promise is a `pub fn` that plays a caller, and is proved to return true. It judges a
+// Governor by its answers, and by the few things that promises/inside.stet reads from within it.
+// Apart from those, only the proofs look inside: the invariants, steps and helpers' claims.
+
+// The promises:
+//   gathering  delay limits, ticks, full batches, and one wake-up for each sleep
+//   members    the same limits for a member, and how long its id lasts
+//   sleeping   the last check, and when spinning has to stop
+//   lulls      the answer to the first event after a lull
+//   sharing    the allowance, and each worker's share of it
+//   threads    that no event is stranded
+part promises/gathering
+part promises/members
+part promises/sleeping
+part promises/lulls
+part promises/sharing
+part promises/threads
+
+// What they have in common:
+//   calls      the calls that they range over
+//   inside     what they read that no call returns
+//   stint      how long a worker has spun since it slept
+part promises/calls, promises/inside, promises/stint
 
 import ./core/allowance { unused_shares_add_up }
 import ./core/worker { Phase, Worker, follows_arrival, follows_poll }
@@ -11,325 +33,4 @@ import ./core/units { last_instant, longest_span }
 import ./pollwake {
   Count, Estimates, Found, Governor, Instant, Limits, MemberId, MemberLimits, Mode, Percent, Period,
   SourceId, Span, Tick, Tuning, WakerAction, WorkerAction, WorkerId,
-}
-
-// While events wait for a sleeping worker, every answer either wakes it or gives a deadline that
-// leaves time for a wake-up within the oldest one's delay limit. That time is the slowest of the
-// last 15 costs that were reported before the batch began. A timer that fires at the deadline wakes
-// it.
-pub fn no_event_waits_too_long(edit governor: Governor, limits: Limits, calls: [Call]) -> Bool {
-  claim result
-
-  watched = governor.add_source(limits)
-  var is_asleep = true, due: Int? = none, deadline = 0
-  var recent_costs: List<Span> = List.filled(15, 0), time_to_wake: Span = 0
-  for call in calls {
-    invariant governor.has(watched) and governor.workers[watched.index].limits == limits
-    invariant recent_costs == governor.workers[watched.index].wake_costs.samples()
-    invariant match governor.workers[watched.index].phase {
-      :asleep => is_asleep and due is none
-      :gathering(batch) => is_asleep
-        and batch.estimates.slowest_wake_cost == time_to_wake
-        and batch.hold + time_to_wake <= limits.delay_limit
-        and batch.deadline == deadline
-        and due is some(latest)
-        and deadline <= latest
-      else => not is_asleep and due is none
-    }
-
-    var answer: WakerAction? = none
-    match call {
-      :arrived(:lone(id), at, count) if id == watched => {
-        answer = governor.arrived(id, at, count)
-        if due is none { time_to_wake = recent_costs.max() else 0 }
-        own_due = at + limits.delay_limit - time_to_wake
-        if is_asleep { due = min(due else own_due, own_due) }
-      }
-      :timer_fired(:lone(id), now) if id == watched => {
-        answer = governor.timer_fired(id, now)
-        if due is not none and now >= deadline and answer != :wake { return false }
-      }
-      :polled(:single(id, found), now) if id == watched => {
-        is_asleep = governor.polled(id, now, found) is :sleep
-        due = none
-      }
-      :woke(:lone(id), cost) if id == watched => {
-        governor.woke(id, cost)
-        recent_costs = recent_costs[1..] + [cost]
-      }
-      else => make_call(edit governor, call)
-    }
-
-    match answer else continue {
-      :wake => (is_asleep, due) = (false, none)
-      :gather(time) => deadline = time
-      :nothing => if due is not none { return false }
-    }
-
-    if due is some(latest) and deadline > latest { return false }
-  }
-
-  true
-}
-
-// Every `:gather` deadline, for any worker, is a multiple of the tick that the Governor was given.
-pub fn deadlines_fall_on_ticks(allowance: Span, period: Period, tick: Tick, calls: [Call]) -> Bool {
-  claim result
-
-  var governor = Governor.new(allowance, period, tick)
-  for call in calls {
-    invariant governor.timer_tick == tick
-
-    var answer = WakerAction.nothing
-    match call {
-      :arrived(source, at, count) if has(governor, source.worker()) =>
-        answer = arrived(edit governor, source, at, count)
-      :timer_fired(id, now) if has(governor, id) => answer = timer_fired(edit governor, id, now)
-      else => make_call(edit governor, call)
-    }
-
-    if answer is :gather(deadline) and deadline % tick != 0 { return false }
-  }
-
-  true
-}
-
-// A `:gather` deadline is later than every arrival and timer that has been reported for its batch.
-// A batch lasts until its worker is woken or polls.
-pub fn no_deadline_is_known_to_be_past(
-  edit governor: Governor,
-  kind: NewWorker,
-  calls: [Call],
-) -> Bool {
-  claim result
-
-  watched = add_worker(edit governor, kind)
-  var latest_report: Instant = 0
-  for call in calls {
-    invariant has(governor, watched)
-    invariant latest_report == governor.workers[watched.index()].phase.latest_report()
-
-    var answer = WakerAction.nothing, time: Instant = 0
-    match call {
-      :arrived(source, at, count) if source.is_served_by(governor, watched) =>
-        (answer, time) = (arrived(edit governor, source, at, count), at)
-      :timer_fired(id, now) if id == watched =>
-        (answer, time) = (timer_fired(edit governor, id, now), now)
-      :polled(poll, now) if poll.worker() == watched => {
-        _ = polled(edit governor, poll, now)
-        latest_report = 0
-      }
-      else => make_call(edit governor, call)
-    }
-
-    if answer is :wake { latest_report = 0 }
-    if answer is :gather(deadline) {
-      latest_report = max(latest_report, time)
-      if deadline <= latest_report { return false }
-    }
-  }
-
-  true
-}
-
-// Once `max_batch` events have been reported for a sleeping worker, a wake-up has been ordered.
-pub fn a_full_batch_wakes_the_worker(
-  edit governor: Governor,
-  limits: Limits,
-  calls: [Call],
-) -> Bool {
-  claim result
-
-  watched = governor.add_source(limits)
-  var is_asleep = true, room: Int = limits.max_batch
-  for call in calls {
-    invariant governor.has(watched) and governor.workers[watched.index].limits == limits
-    invariant match governor.workers[watched.index].phase {
-      :asleep => room == limits.max_batch
-      :gathering(batch) => batch.missing <= room
-      else => not is_asleep
-    }
-
-    match call {
-      :arrived(:lone(id), at, count) if id == watched => {
-        if governor.arrived(id, at, count) is :wake { is_asleep = false }
-        if is_asleep { room -= count }
-      }
-      :timer_fired(:lone(id), now) if id == watched => {
-        if governor.timer_fired(id, now) is :wake { is_asleep = false }
-      }
-      :polled(:single(id, found), now) if id == watched => {
-        is_asleep = governor.polled(id, now, found) is :sleep
-        room = limits.max_batch
-      }
-      else => make_call(edit governor, call)
-    }
-
-    if is_asleep and room <= 0 { return false }
-  }
-
-  true
-}
-
-// A wake-up is only ordered for a sleeping worker that has an event waiting, and only once, however
-// many more events and timers are reported before it sleeps again.
-pub fn a_worker_is_woken_once_per_sleep(
-  edit governor: Governor,
-  kind: NewWorker,
-  calls: [Call],
-) -> Bool {
-  claim result
-
-  watched = add_worker(edit governor, kind)
-  var is_asleep = true, has_event = false
-  for call in calls {
-    invariant has(governor, watched)
-    invariant match governor.workers[watched.index()].phase {
-      :asleep => is_asleep
-      :gathering(_) => is_asleep and has_event
-      else => true
-    }
-
-    var answer = WakerAction.nothing
-    match call {
-      :arrived(source, at, count) if source.is_served_by(governor, watched) => {
-        answer = arrived(edit governor, source, at, count)
-        has_event = true
-      }
-      :timer_fired(id, now) if id == watched => answer = timer_fired(edit governor, id, now)
-      :polled(poll, now) if poll.worker() == watched => {
-        is_asleep = polled(edit governor, poll, now) is :sleep
-        has_event = false
-      }
-      else => make_call(edit governor, call)
-    }
-
-    if answer is :wake {
-      if not (is_asleep and has_event) { return false }
-      is_asleep = false
-    }
-  }
-
-  true
-}
-
-// A worker is told to sleep exactly when its last check was empty, and no arrival has been
-// reported for any of its open sources since it was told to make that check.
-pub fn sleep_follows_a_last_check(edit governor: Governor, kind: NewWorker, calls: [Call]) -> Bool {
-  claim result
-
-  watched = add_worker(edit governor, kind)
-  var is_checking = false
-  for call in calls {
-    invariant is_checking == (governor.workers[watched.index()].phase is :checking)
-
-    match call {
-      :polled(poll, now) if poll.worker() == watched => {
-        action = polled(edit governor, poll, now)
-        if (action is :sleep) != (is_checking and poll.is_empty()) { return false }
-        is_checking = action is :last_check
-      }
-      else => {
-        make_call(edit governor, call)
-        if call is :arrived(source, _, _) and source.is_served_by(governor, watched) {
-          is_checking = false
-        }
-      }
-    }
-  }
-
-  true
-}
-
-// A worker whose polls stay empty is never told to spin for longer, in all, than five of the
-// slowest wake-up that has been reported. Once that time has passed, it's told to make its last
-// check.
-pub fn an_idle_worker_stops_spinning(
-  edit governor: Governor,
-  kind: NewWorker,
-  calls: [Call],
-) -> Bool {
-  claim result
-
-  watched = add_worker(edit governor, kind)
-  var slowest: Span = 0, idle_since: Instant? = none, is_checking = false
-  for call in calls {
-    invariant has(governor, watched)
-    invariant every cost in governor.workers[watched.index()].wake_costs.samples() {
-      cost <= slowest
-    }
-
-    invariant governor.workers[watched.index()].granted_until
-      <= governor.workers[watched.index()].granted_from + 5 * slowest
-    invariant is_checking == (governor.workers[watched.index()].phase is :checking)
-    invariant if governor.workers[watched.index()].phase is :spinning(since) {
-      idle_since == since and governor.workers[watched.index()].granted_until <= since + 5 * slowest
-    } else {
-      idle_since is none
-    }
-
-    match call {
-      :polled(poll, now) if poll.worker() == watched => {
-        since: Instant = min(idle_since else now, now)
-        stop_by = since + 5 * slowest
-        action = polled(edit governor, poll, now)
-        if action is :spin(deadline) and deadline > stop_by { return false }
-        if poll.is_empty() and now >= stop_by and not is_checking and action != :last_check {
-          return false
-        }
-
-        idle_since = if action is :spin(_) { since } else { none }
-        is_checking = action is :last_check
-      }
-      else => {
-        make_call(edit governor, call)
-        if call is :woke(id, cost) and id == watched { slowest = max(slowest, cost) }
-        if call is :arrived(source, _, _) and source.is_served_by(governor, watched) {
-          is_checking = false
-        }
-      }
-    }
-  }
-
-  true
-}
-
-// However its events keep coming, a worker is never told to spin a second or more after its first
-// `:spin`, until it has been told to sleep. So it can't spin for good on an old wake-up cost.
-pub fn a_worker_sleeps_after_a_second_of_spinning(
-  edit governor: Governor,
-  kind: NewWorker,
-  calls: [Call],
-) -> Bool {
-  claim result
-
-  watched = add_worker(edit governor, kind)
-  var stint = Stint {}
-  for call in calls {
-    invariant has(governor, watched)
-    invariant stint.first_spin == governor.workers[watched.index()].first_spin
-
-    match call {
-      :polled(poll, now) if poll.worker() == watched => {
-        action = polled(edit governor, poll, now)
-        if action is :spin(_) and stint.is_over(now) { return false }
-        stint.note(action, now)
-      }
-      else => make_call(edit governor, call)
-    }
-  }
-
-  true
-}
-
-// A worker's spinning since it last slept or was added, as its answers show it.
-type Stint { first_spin: Instant? = none }
-
-fn Stint.note(edit self, action: WorkerAction, now: Instant) {
-  if action is :spin(_) and @first_spin is none { @first_spin = now }
-  if action is :sleep { @first_spin = none }
-}
-
-fn Stint.is_over(self, now: Instant) -> Bool {
-  @first_spin is some(first) and now - first >= 1_000_000_000
 }

@@ -23,13 +23,6 @@ fn NewWorker.waking_percent(self) -> Percent {
   }
 }
 
-fn AnyWorker.index(self) -> Size {
-  match self {
-    :lone(id) => id.index
-    :shared(id) => id.index
-  }
-}
-
 fn Source.worker(self) -> AnyWorker {
   match self {
     :lone(id) => :lone(id)
@@ -203,13 +196,5 @@ fn mode(governor: Governor, worker: AnyWorker) -> Mode {
   match worker {
     :lone(id) => governor.tuning(id).mode()
     :shared(id) => governor.worker_mode(id)
-  }
-}
-
-// How long a worker's traffic calls for it to spin. No call returns this for a shared one.
-fn spin_time(governor: Governor, worker: AnyWorker) -> Int {
-  match worker {
-    :lone(id) => governor.tuning(id).spin
-    :shared(id) => governor.workers[id.index].tuning().spin
   }
 }

@@ -89,7 +89,7 @@ fn History.is_answered_rightly(
   prove is_in_vain == (is_too_soon and before.spins.mostly_failed())
   spec gathers = @is_in_lull and (not @spun_in_full or is_in_vain)
   slack = delay_limit(governor, source) - estimates(governor, @worker).slowest_wake_cost
-  tick = governor.timer_tick
+  tick = timer_tick(governor)
   spec tuning = after.tuning()
   spec workers_latest = min(at + after.estimates().slack(after.limits.delay_limit), last_instant)
   spec latest = min(at + slack, last_instant)
@@ -134,17 +134,6 @@ spec fn loosest(waking_percent: Percent) -> Limits {
 
 spec fn own_hold(worker: Worker, member: Member) -> Span {
   member_hold(worker.estimates(), member.limits, member.traffic.typical_gap())
-}
-
-fn open_member(governor: Governor, id: MemberId) -> Member {
-  governor.members.get(id.key) else panic("the member is open")
-}
-
-fn delay_limit(governor: Governor, source: Source) -> Span {
-  match source {
-    :lone(id) => governor.workers[id.index].limits.delay_limit
-    :member(id) => open_member(governor, id).limits.delay_limit
-  }
 }
 
 // The batch and hold for a source's event, if it's the first of a batch.
