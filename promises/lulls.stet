@@ -20,7 +20,11 @@ pub fn polling_resumes_after_a_lull(
     match call {
       :polled(poll, now) if poll.worker() == watched => history.polled(edit governor, poll, now)
       :arrived(source, at, count) if source.is_served_by(governor, watched) => {
-        if not history.is_answered_rightly(edit governor, source, at, count) { return false }
+        before = copy history
+        action = history.arrived(edit governor, source, at, count)
+        if before.is_in_lull and mode(governor, watched) is :polling {
+          if action != before.answer_after_lull(governor, source, at, count) { return false }
+        }
       }
       :timer_fired(id, now) if id == watched => {
         if timer_fired(edit governor, id, now) is :wake { history.woken_at = now }
@@ -44,96 +48,25 @@ type History {
   woken_at: Instant? = none,
 }
 
-fn History.polled(edit self, edit governor: Governor, poll: Poll, now: Instant) {
-  proved require @agrees_with(governor) and poll.worker() == @worker
-
-  claim @agrees_with(governor)
-
-  since: Instant = min(@spinning_since else now, now)
-  action = polled(edit governor, poll, now)
-  if action is :last_check {
-    @spun_in_full = now - since >= spin_time(governor, @worker) or @stint.is_over(now)
-  }
-
-  if @spinning_since is not none {
-    if not poll.is_empty() { @recent_spins = @recent_spins[1..] + [:paid] }
-    if action is :last_check and @spun_in_full { @recent_spins = @recent_spins[1..] + [:failed] }
-  }
-
-  @spinning_since = if action is :spin(_) { since } else { none }
-  @stint.note(action, now)
-  @is_in_lull = action is :sleep
-}
-
-// Reports an arrival, and judges the answer if it ends the lull of a worker whose mode is polling.
-fn History.is_answered_rightly(
-  edit self,
-  edit governor: Governor,
+// The rule itself. `governor` has already counted the event, so its estimates include the lull.
+fn History.answer_after_lull(
+  self,
+  governor: Governor,
   source: Source,
   at: Instant,
   count: Count,
-) -> Bool {
-  proved require @agrees_with(governor) and source.is_served_by(governor, @worker)
+) -> WakerAction {
+  learned = estimates(governor, @worker)
+  if @spun_in_full and not @would_spin_in_vain(learned, at) { return :wake }
+  slack = delay_limit(governor, source) - learned.slowest_wake_cost
+  tuning = first_tuning(governor, source, @waking_percent)
+  gather_if_room(tuning, slack, timer_tick(governor), at, count)
+}
 
-  claim result
-  claim @agrees_with(governor)
-
-  spec before = governor.workers[@worker.index()]
-
-  action = arrived(edit governor, source, at, count)
-  spec after = governor.workers[@worker.index()]
-  prove after.limits == before.limits and after.is_shared == before.is_shared
-  spacing = estimates(governor, @worker).typical_wake_cost * 100 / @waking_percent
+fn History.would_spin_in_vain(self, learned: Estimates, at: Instant) -> Bool {
+  spacing = learned.typical_wake_cost * 100 / @waking_percent
   is_too_soon = @woken_at is some(last) and at < last + spacing
-  is_in_vain = is_too_soon and @recent_spins.count(outcome => outcome is :failed) >= 8
-  prove is_in_vain == (is_too_soon and before.spins.mostly_failed())
-  spec gathers = @is_in_lull and (not @spun_in_full or is_in_vain)
-  slack = delay_limit(governor, source) - estimates(governor, @worker).slowest_wake_cost
-  tick = timer_tick(governor)
-  spec tuning = after.tuning()
-  spec workers_latest = min(at + after.estimates().slack(after.limits.delay_limit), last_instant)
-  spec latest = min(at + slack, last_instant)
-
-  proof if gathers and source is :member(id) {
-    spec member = open_member(governor, id)
-    spec hold = own_hold(after, member)
-
-    rounding_keeps_order(at + tuning.hold, workers_latest, at + hold, latest, tick)
-  }
-
-  expected: WakerAction = if @spun_in_full and not is_in_vain {
-    :wake
-  } else {
-    gather_if_room(first_tuning(governor, source, @waking_percent), slack, tick, at, count)
-  }
-
-  if action is :wake { @woken_at = at }
-  ends_lull = replace(edit @is_in_lull, false) and mode(governor, @worker) is :polling
-  not ends_lull or action == expected
-}
-
-spec fn History.agrees_with(self, governor: Governor) -> Bool {
-  if not has(governor, @worker) { return false }
-  worker = governor.workers[@worker.index()]
-  worker.limits.waking_percent == @waking_percent
-    and (if worker.is_shared { worker.limits == loosest(@waking_percent) })
-    and worker.spins.outcomes() == @recent_spins
-    and worker.woken_at == @woken_at
-    and worker.first_spin == @stint.first_spin
-    and worker.was_refused != @spun_in_full
-    and @is_in_lull == (worker.phase is :asleep)
-    and match worker.phase {
-      :spinning(since) => @spinning_since == since
-      else => @spinning_since is none
-    }
-}
-
-spec fn loosest(waking_percent: Percent) -> Limits {
-  Limits { delay_limit: longest_span, waking_percent }
-}
-
-spec fn own_hold(worker: Worker, member: Member) -> Span {
-  member_hold(worker.estimates(), member.limits, member.traffic.typical_gap())
+  is_too_soon and @recent_spins.count(outcome => outcome is :failed) >= 8
 }
 
 // The batch and hold for a source's event, if it's the first of a batch.
@@ -190,8 +123,97 @@ fn tick_for(time: Int, latest: Int, tick: Tick) -> Int {
   if next_tick <= latest { next_tick } else { latest - latest.floor_mod(tick) }
 }
 
-// The code rounds the worker's hold and the member's apart, which is the same as rounding the
-// least.
+// Reports a poll, and notes the answer.
+fn History.polled(edit self, edit governor: Governor, poll: Poll, now: Instant) {
+  proved require @agrees_with(governor) and poll.worker() == @worker
+
+  claim @agrees_with(governor)
+
+  since: Instant = min(@spinning_since else now, now)
+  action = polled(edit governor, poll, now)
+  if action is :last_check {
+    @spun_in_full = now - since >= spin_time(governor, @worker) or @stint.is_over(now)
+  }
+
+  if @spinning_since is not none {
+    if not poll.is_empty() { @recent_spins = @recent_spins[1..] + [:paid] }
+    if action is :last_check and @spun_in_full { @recent_spins = @recent_spins[1..] + [:failed] }
+  }
+
+  @spinning_since = if action is :spin(_) { since } else { none }
+  @stint.note(action, now)
+  @is_in_lull = action is :sleep
+}
+
+// Reports an arrival, and notes the answer.
+fn History.arrived(
+  edit self,
+  edit governor: Governor,
+  source: Source,
+  at: Instant,
+  count: Count,
+) -> WakerAction {
+  proved require @agrees_with(governor) and source.is_served_by(governor, @worker)
+
+  claim @agrees_with(governor)
+  claim if old @is_in_lull and mode(governor, @worker) is :polling {
+    result == (old self).answer_after_lull(governor, source, at, count)
+  }
+
+  action = arrived(edit governor, source, at, count)
+  proof if source is :member(id) { holds_round_together(governor, id, at) }
+  if action is :wake { @woken_at = at }
+  @is_in_lull = false
+  action
+}
+
+// The rest is only for the proof.
+
+spec fn History.agrees_with(self, governor: Governor) -> Bool {
+  if not has(governor, @worker) { return false }
+  worker = governor.workers[@worker.index()]
+  worker.limits.waking_percent == @waking_percent
+    and (if worker.is_shared { worker.limits == loosest(@waking_percent) })
+    and worker.spins.outcomes() == @recent_spins
+    and worker.woken_at == @woken_at
+    and worker.first_spin == @stint.first_spin
+    and worker.was_refused != @spun_in_full
+    and @is_in_lull == (worker.phase is :asleep)
+    and match worker.phase {
+      :spinning(since) => @spinning_since == since
+      else => @spinning_since is none
+    }
+}
+
+spec fn loosest(waking_percent: Percent) -> Limits {
+  Limits { delay_limit: longest_span, waking_percent }
+}
+
+spec fn own_hold(worker: Worker, member: Member) -> Span {
+  member_hold(worker.estimates(), member.limits, member.traffic.typical_gap())
+}
+
+// The code rounds the worker's hold and the member's apart, where the rule rounds the least.
+proof fn holds_round_together(governor: Governor, id: MemberId, at: Instant) {
+  require governor.is_open(id)
+
+  spec worker = governor.workers[id.worker.index]
+  spec member = open_member(governor, id)
+  spec learned = worker.estimates()
+  spec (time, latest) =
+    (at + worker.tuning().hold, min(at + learned.slack(worker.limits.delay_limit), last_instant))
+  spec (own_time, own_latest) = (
+    at + own_hold(worker, member),
+    min(at + learned.slack(member.limits.delay_limit), last_instant),
+  )
+  spec tick = governor.timer_tick
+
+  claim min(rounded(time, latest, tick), rounded(own_time, own_latest, tick))
+    == rounded(min(time, own_time), min(latest, own_latest), tick)
+
+  rounding_keeps_order(time, latest, own_time, own_latest, tick)
+}
+
 proof fn rounding_keeps_order(
   time: Int,
   latest: Int,
