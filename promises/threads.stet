@@ -1,97 +1,11 @@
-// No event is stranded, however the threads around a source interleave. Each promise watches one
+// No event is stranded, however the threads around a source interleave. The promise watches one
 // source's queue. If its worker is shared, it may join at any time, and other members may arrive,
 // join and close.
 part of proved
 
-// One step of the threads around a source. Touching the queue and reporting it are separate steps,
-// so anything can happen between them.
-pub type Step =
-  | join(MemberLimits)
-  | push_event
-  | report_arrival(Instant)
-  | fire_timer(Instant)
-  // Takes at most this many events. If the worker was asleep, it has woken for some other reason.
-  | poll(Count)
-  | report_poll(Poll, Instant)
-  | report_cost(Span)
-  | report_for_another_member(MemberId, Instant, Count)
-  | other_call(Call)
-
-type Activity = asleep | about_to_poll | about_to_report(Size)
-
-// A round may have found anything on the other members, but it isn't empty if this one gave events.
-fn Poll.can_report(self, worker: AnyWorker, found: Size) -> Bool {
-  @worker() == worker and (found == 0 or not @is_empty())
-}
-
-// The other steps make the worker's reports, and the watched source stays open.
-fn Call.leaves_alone(self, worker: AnyWorker, watched: Source?) -> Bool {
-  if self is :close(id) { watched != Source.member(id) } else { not @is_report_for(worker) }
-}
-
-// However the threads interleave, a worker never sleeps beside a queued event unless an arrival is
-// about to be reported or a timer is set. That holds even though this caller stops reporting
-// arrivals whenever it's allowed to.
-pub fn no_event_is_stranded(edit governor: Governor, kind: NewWorker, steps: [Step]) -> Bool {
-  claim result
-
-  id = add_worker(edit governor, kind)
-  var watched: Source? = none
-  var worker = Activity.asleep, queued = 0, unreported = 0, is_reporting = true, has_timer = false
-  for step in steps {
-    invariant has(governor, id) and queued >= 0 and unreported >= 0
-    invariant if watched is some(source) { source.is_served_by(governor, id) }
-    invariant match governor.workers[id.index()].phase {
-      :awake | :spinning(_) => worker is not :asleep
-      :checking => is_reporting
-        and worker is not :asleep
-        and (worker is not :about_to_report(0) or queued <= unreported)
-      :asleep => is_reporting and queued <= unreported
-      :gathering(_) => has_timer
-    }
-
-    var answer: WakerAction? = none
-    match step {
-      :join(limits) => if watched is none { watched = join(edit governor, id, limits) }
-      :push_event => {
-        queued += 1
-        if is_reporting { unreported += 1 }
-      }
-      :report_arrival(at) => if unreported > 0 and watched is some(source) {
-        unreported -= 1
-        answer = arrived(edit governor, source, at, 1)
-      }
-      :fire_timer(now) => answer = timer_fired(edit governor, id, now)
-      :poll(most) => if worker is not :about_to_report(_) {
-        found = min(queued, most)
-        queued -= found
-        worker = :about_to_report(found)
-      }
-      :report_poll(poll, now) => if worker is :about_to_report(found)
-          and poll.can_report(id, found) {
-        action = polled(edit governor, poll, now)
-        if action is not :sleep { is_reporting = action is :last_check }
-        worker = if action is :sleep { :asleep } else { :about_to_poll }
-      }
-      :report_cost(cost) => woke(edit governor, id, cost)
-      :report_for_another_member(member, at, count) => if Source.member(member)
-          .is_served_by(governor, id) {
-        answer = governor.member_arrived(member, at, count)
-      }
-      :other_call(call) => if call.leaves_alone(id, watched) { make_call(edit governor, call) }
-    }
-
-    action = answer else continue
-    has_timer = action is :gather(_)
-    if action is :wake and worker is :asleep { worker = :about_to_poll }
-  }
-
-  is_stranded = worker is :asleep and queued > 0 and unreported == 0 and not has_timer
-  not is_stranded
-}
-
-// One step of threads that hold the governor's lock only to report. Obeying an answer is then a
-// step of its own, and any number of senders and timers can be about to obey one.
+// One step of threads that hold the governor's lock only to report. Touching the queue, reporting
+// that, and obeying the answer are separate steps, so anything can happen between them. Any number
+// of senders and timers can be about to obey an answer.
 pub type LateStep =
   | join(MemberLimits)
   | push_events(Count)
@@ -103,6 +17,7 @@ pub type LateStep =
   | report_timer(Instant)
   // Obeys any one of the answers that senders and timers have been given, by its position.
   | obey_as_waker(Size)
+  // Takes at most this many events.
   | poll(Count)
   | report_poll(Poll, Instant)
   | obey_as_worker
@@ -112,7 +27,7 @@ pub type LateStep =
   | report_for_another_member(MemberId, Instant, Count)
   | other_call(Call)
 
-type LateActivity = asleep | about_to_poll | about_to_report(Size) | about_to_obey(WorkerAction)
+type Activity = asleep | about_to_poll | about_to_report(Size) | about_to_obey(WorkerAction)
 
 // However late the answers are obeyed, and in whatever order, a worker never sleeps beside a queued
 // event unless a report or a wake-up is on its way, or a timer is set or about to be for no later
@@ -126,7 +41,7 @@ pub fn late_answers_strand_no_event(
 
   id = add_worker(edit governor, kind)
   var watched: Source? = none
-  var worker = LateActivity.asleep, queued = 0, unreported = 0, is_reporting = true
+  var worker = Activity.asleep, queued = 0, unreported = 0, is_reporting = true
   var unobeyed = List<WakerAction>(), is_signaled = false
   var timer: Int? = none, unreported_timers = 0, deadline = 0
   for step in steps {
@@ -205,6 +120,16 @@ pub fn late_answers_strand_no_event(
   has_timer = unreported_timers > 0 or will_fire_by(deadline, timer, unobeyed)
   is_stranded = worker is :asleep and queued > unreported and not will_be_woken and not has_timer
   not is_stranded
+}
+
+// A round may have found anything on the other members, but it isn't empty if this one gave events.
+fn Poll.can_report(self, worker: AnyWorker, found: Size) -> Bool {
+  @worker() == worker and (found == 0 or not @is_empty())
+}
+
+// The other steps make the worker's reports, and the watched source stays open.
+fn Call.leaves_alone(self, worker: AnyWorker, watched: Source?) -> Bool {
+  if self is :close(id) { watched != Source.member(id) } else { not @is_report_for(worker) }
 }
 
 fn will_fire_by(deadline: Int, timer: Int?, unobeyed: [WakerAction]) -> Bool {
