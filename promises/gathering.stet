@@ -32,6 +32,16 @@ pub fn no_event_waits_too_long(edit governor: Governor, limits: Limits, calls: [
         if due is none { time_to_wake = recent_costs.max() else 0 }
         own_due = at + limits.delay_limit - time_to_wake
         if is_asleep { due = min(due else own_due, own_due) }
+        prove if governor.workers[watched.index].phase is :gathering(batch) {
+          batch.estimates.slowest_wake_cost == time_to_wake
+        }
+
+        prove if governor.workers[watched.index].phase is :gathering(batch) {
+          0 < batch.hold <= limits.delay_limit - time_to_wake
+        }
+
+        prove if answer is some(:gather(time)) { time <= own_due }
+        prove if answer is some(:gather(time)) { due is some(latest) and time <= latest }
       }
       :timer_fired(:lone(id), now) if id == watched => {
         answer = governor.timer_fired(id, now)
